@@ -1,0 +1,17 @@
+# Notes
+
+## Open questions
+- **Do "and", "or" and "at least" cost anything to read?** SPEC.md gives costs only to conditions,
+  so they're free. A rule costs the sum of its conditions, each counted as often as it appears.
+- **Is the nested rule meant to be the cheapest possible?** SPEC.md asks only that it's never dearer
+  than the lines, and finding the cheapest is NP-hard. So the search is greedy.
+- **Can conditions depend on each other?** Each is taken as an independent yes or no. The package
+  doesn't know that "over 65" implies "over 18", or that "not a member" is the opposite of "member".
+
+## Rules that must always hold
+1. The nested rule accepts exactly the cases that my lines accept.
+2. The nested rule never costs more to read than my lines did.
+3. A condition that's in every one of my lines appears only once.
+4. I get the same rule whatever order my lines are in.
+5. A line that only adds conditions to another line leaves no trace in the rule.
+6. Lines that spell out "any two of these four" come back as one at-least group.

@@ -1,0 +1,2 @@
+# factoring
+Turns a long list of alternative condition sets into a compact nested rule. SPEC.md describes it.

@@ -1,0 +1,3 @@
+// Turns a long list of alternative condition sets into a compact nested rule.
+
+pub module
