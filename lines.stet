@@ -1,0 +1,39 @@
+// Lines over numbered conditions, and absorption.
+
+// The numbers of the things that must all hold, in ascending order and without repeats.
+pub type Line = List<Size>
+
+// Whether `line` asks for everything that `other` does.
+pub fn includes(line: [Size], other: [Size]) -> Bool {
+  var at: Size = 0
+  for wanted in other {
+    while at < line.size and line[at] < wanted { at += 1 }
+    if at == line.size or line[at] != wanted { return false }
+  }
+
+  true
+}
+
+// Whether `line` includes one of `known`, so that it accepts no case that they don't. The known
+// lines have to be in order of size.
+pub fn is_absorbed(line: Line, known: Set<Line>) -> Bool {
+  if known.has(line) { return true }
+  for other in known {
+    if other.size >= line.size { break }
+    if includes(line, other) { return true }
+  }
+
+  false
+}
+
+// Drops the lines that repeat or include another, and returns the rest in order of size.
+pub fn without_absorbed(lines: [Line]) -> List<Line> {
+  var kept = List<Line>(), known = Set<Line>()
+  for line in lines.sorted_by(each => each.size) {
+    if is_absorbed(line, known) { continue }
+    known.add(line)
+    kept.push(line)
+  }
+
+  kept
+}

@@ -1,0 +1,19 @@
+test "shared conditions are set aside, and the others are numbered by their text" {
+  table = table_of<Text>([["z", "m", "a", "z"], ["m", "b"], ["b", "m"]])
+  expect table == Table<Text> { shared: ["m"], varying: ["a", "b", "z"], lines: [[0, 2], [1]] }
+}
+
+data Limit { field: Text, value: Int }
+
+Limit is Shown {
+  fn text(self) -> Text { @field }
+}
+
+test "different conditions with the same text are refused" {
+  lines: List<List<Limit>> = [
+    [Limit { field: "age", value: 1 }],
+    [Limit { field: "age", value: 2 }],
+  ]
+  expect table_of(lines) fails SameText { text: "age" }
+  expect "{SameText { text: "age" }}" == "two different conditions are both shown as \"age\""
+}
