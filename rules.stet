@@ -26,6 +26,54 @@ pub fn Rule.cost(self, cost_of: fn(C) -> u32) -> Int {
   }
 }
 
+// The rule's conditions in the order that they're read, each as often as it appears.
+pub fn Rule.conditions<C: Copy + Owned>(self) -> List<C> {
+  match self {
+    :condition(condition) => [condition]
+    :all_of(parts) | :any_of(parts) | :at_least(_, parts) =>
+      parts.flat_map(part => part.conditions())
+  }
+}
+
+// Joins parts by "and", without an "and" inside another or a group of one.
+pub fn all_of<C: Copy + Owned>(parts: [Rule<C>]) -> Rule<C> {
+  var flat = List<Rule<C>>()
+  for part in parts {
+    if part is :all_of(inner) { flat.extend(inner) } else { flat.push(part) }
+  }
+
+  if flat is [only] { only } else { :all_of(flat) }
+}
+
+// Joins parts by "or", without an "or" inside another or a group of one.
+pub fn any_of<C: Copy + Owned>(parts: [Rule<C>]) -> Rule<C> {
+  var flat = List<Rule<C>>()
+  for part in parts {
+    if part is :any_of(inner) { flat.extend(inner) } else { flat.push(part) }
+  }
+
+  if flat is [only] { only } else { :any_of(flat) }
+}
+
+// Replaces each number by the condition at that position, and puts each group's short parts first.
+pub fn labeled<C: Copy + Owned>(rule: Rule<Size>, conditions: [C]) -> Rule<C> {
+  match rule {
+    :condition(number) => :condition(conditions[number])
+    :all_of(parts) => :all_of(labeled_parts(parts, conditions))
+    :any_of(parts) => :any_of(labeled_parts(parts, conditions))
+    :at_least(needed, parts) => :at_least(needed, labeled_parts(parts, conditions))
+  }
+}
+
+fn labeled_parts<C: Copy + Owned>(parts: [Rule<Size>], conditions: [C]) -> List<Rule<C>> {
+  parts.sorted_by(reading_order).map(part => labeled(part, conditions))
+}
+
+fn reading_order(rule: Rule<Size>) -> (Size, List<Size>) {
+  numbers = rule.conditions()
+  (numbers.size, numbers)
+}
+
 // The rule on one line, as in `member and (adult or at least 2 of (a, b, c))`.
 pub Rule<C: Owned + Shown> is Shown {
   fn text(self) -> Text { one_line(self) }

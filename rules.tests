@@ -46,3 +46,7 @@ test "empty groups are always and never" {
   expect "{always_true}" == "always" and always_true.outline() == "always"
   expect "{never_true}" == "never" and never_true.outline() == "never"
 }
+
+test "a rule lists its conditions in reading order" {
+  expect sample().conditions() == ["m", "a", "a", "b", "c"]
+}

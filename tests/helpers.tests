@@ -1,0 +1,42 @@
+// In these tests a condition is a letter, and "ab cd" stands for the lines "a and b" and "c and d".
+
+import factoring { Rule, factor }
+
+pub fn lines_of(text: Str) -> List<List<Char>> { text.words().map(word => word.char_list()) }
+
+// The nested rule for some lines whose conditions all cost the same, on one line.
+pub fn factored(text: Str) -> Text { "{factor(lines_of(text), _ => 1)}" }
+
+// Checks what the package promises of any lines, straight from the words of SPEC.md.
+pub fn check_promises(lines: [List<Char>], cost_of: fn(Char) -> u32) {
+  rule = factor(lines, cost_of)
+  letters = Set.of(lines.flatten())
+  for case in 0..(1 << letters.size) {
+    true_letters = letters.keys().filter(letter => {
+      (case >> (letters.position(letter) else panic("it's one of the letters"))) & 1 == 1
+    })
+
+    expect rule.accepts(letter => true_letters.has(letter))
+      == lines.any(line => line.all(letter => true_letters.has(letter)))
+  }
+
+  expect rule.cost(cost_of) <= lines.flatten().sum(letter => Int(cost_of(letter)))
+  for letter in letters {
+    if lines.all(line => line.has(letter)) {
+      expect rule.conditions().count(each => each == letter) == 1
+    }
+  }
+
+  expect factor(lines.reversed(), cost_of) == rule
+  expect rule is :all_of([]) | :any_of([]) or is_tidy(rule)
+}
+
+// No group is too small to need, repeats its parent's word, or is an "and" or an "or" in disguise.
+fn is_tidy(rule: Rule<Char>) -> Bool {
+  match rule {
+    :condition(_) => true
+    :all_of(parts) => parts.size > 1 and parts.all(part => part is not :all_of(_) and is_tidy(part))
+    :any_of(parts) => parts.size > 1 and parts.all(part => part is not :any_of(_) and is_tidy(part))
+    :at_least(needed, parts) => 1 < needed < parts.size and parts.all(is_tidy)
+  }
+}

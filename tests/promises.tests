@@ -1,0 +1,51 @@
+// What holds for any lines.
+
+import factoring { factor }
+import random
+
+import ./helpers { check_promises }
+
+// With only a few letters, generated lines often overlap.
+type Letter = Char where 'a' <= it <= 'g'
+
+fn plain(drawn: [List<Letter>]) -> List<List<Char>> {
+  drawn.map(line => line.map(letter => Char(letter)))
+}
+
+fn cost_in(costs: [u32; 7], letter: Char) -> u32 { costs[Int(letter) - Int('a')] }
+
+test "the promises hold for any lines and costs" (drawn: List<List<Letter>>, costs: [u32; 7]) {
+  check_promises(plain(drawn), letter => cost_in(costs, letter))
+}
+
+// Generated lists often have a short line that absorbs the rest, so this makes fuller tables.
+test "the promises hold for crowded tables" (seed: u64, costs: [u32; 7]) {
+  check_promises(crowded_lines(seed), letter => cost_in(costs, letter))
+}
+
+fn crowded_lines(seed: u64) -> List<List<Char>> {
+  var rng = random.new(seed), letters = "abcdefg".char_list()
+  width = 2 + rng.below(3)
+  List.filled_by(1 + rng.below(40), _ => {
+    rng.shuffle(edit letters)
+    letters[..width + Int(rng.below(4) > 0)].list()
+  })
+}
+
+test "order and repeats don't matter, among lines or inside one" (seed: u64, costs: [u32; 7]) {
+  lines = crowded_lines(seed)
+  var rng = random.new(seed), mixed = lines + lines[..1].list()
+  rng.shuffle(edit mixed)
+  for edit line in mixed {
+    line.push(line[0])
+    rng.shuffle(edit line)
+  }
+
+  expect factor(mixed, letter => cost_in(costs, letter))
+    == factor(lines, letter => cost_in(costs, letter))
+}
+
+test "an absorbed line leaves no trace" (seed: u64, extra: List<Char>) {
+  lines = crowded_lines(seed)
+  expect factor([extra + lines[0]].list() + lines, _ => 1) == factor(lines, _ => 1)
+}
