@@ -14,6 +14,9 @@ pub fn includes(line: [Size], other: [Size]) -> Bool {
   true
 }
 
+// The line that asks for both of these, which have nothing in common.
+pub fn joined(first: Line, second: Line) -> Line { (first + second).sorted() }
+
 // Whether `line` includes one of `known`, so that it accepts no case that they don't. The known
 // lines have to be in order of size.
 pub fn is_absorbed(line: Line, known: Set<Line>) -> Bool {

@@ -1,0 +1,37 @@
+import ./lines { without_absorbed }
+
+test "a product divides by one of its factors" {
+  // 02 + 03 + 12 + 13 + 04 = (0 + 1)(2 + 3) + 04
+  expect divide([[0, 2], [0, 3], [1, 2], [1, 3], [0, 4]], [[2], [3]])
+    == Division { quotient: [[0], [1]], remainder: [[0, 4]] }
+}
+
+test "a divisor that doesn't go in leaves everything over" {
+  expect divide([[0, 1], [2, 3]], [[1], [3]])
+    == Division { quotient: [], remainder: [[0, 1], [2, 3]] }
+}
+
+test "a product that a shorter line absorbs needn't be there" {
+  // 012 would be absorbed by 02.
+  expect divide([[0, 2], [0, 1, 3]], [[2], [3]])
+    == Division { quotient: [[0, 1]], remainder: [[0, 2]] }
+}
+
+type Small = Int where 0 <= it < 5
+
+fn lines_of(drawn: [List<Small>]) -> List<Line> {
+  without_absorbed(drawn.map(numbers => Set.of(numbers).map(n => Size(n)).sorted()))
+}
+
+fn accept(lines: [Line], case: Int) -> Bool {
+  lines.any(line => line.all(n => (case >> n) & 1 == 1))
+}
+
+test "a division accepts what its lines do" (a: List<List<Small>>, b: List<List<Small>>) {
+  (lines, divisor) = (lines_of(a), lines_of(b))
+  Division { quotient, remainder } = divide(lines, divisor)
+  for case in 0..32 {
+    expect accept(lines, case)
+      == (accept(quotient, case) and accept(divisor, case) or accept(remainder, case))
+  }
+}
