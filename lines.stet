@@ -1,6 +1,7 @@
 // Lines over numbered conditions, and absorption.
 
-// The numbers of the things that must all hold, in ascending order and without repeats.
+// The numbers of the parts that must all hold, in ascending order and without repeats. A part is a
+// condition, or a piece of the rule that has already been nested.
 pub type Line = List<Size>
 
 // Whether `line` asks for everything that `other` does.
@@ -40,3 +41,10 @@ pub fn without_absorbed(lines: [Line]) -> List<Line> {
 
   kept
 }
+
+// The cost of reading the lines, where `costs` has the cost of each part.
+pub fn lines_cost(lines: [Line], costs: [Int]) -> Int {
+  lines.sum(line => line.sum(part => costs[part]))
+}
+
+pub fn mention_count(lines: [Line]) -> Int { lines.sum(line => Int(line.size)) }

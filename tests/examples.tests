@@ -2,7 +2,7 @@
 
 import factoring { SameText, factor }
 
-import ./helpers { factored }
+import ./helpers { factored, lines_of }
 
 test "no lines accept nothing, and an empty line accepts everything" {
   expect "{factor<Char>([], _ => 1)}" == "never"
@@ -21,6 +21,31 @@ test "absorbed lines are removed" {
 
 test "conditions that every line shares come first" {
   expect factored("azy bzy cdyz") == "y and z and (a or b or (c and d))"
+}
+
+test "a factor of some of the lines is pulled out" {
+  expect factored("ab ac de") == "(d and e) or (a and (b or c))"
+  expect factored("abc abd ae f") == "f or (a and (e or (b and (c or d))))"
+}
+
+test "a product comes back as its factors" {
+  expect factored("ac ad ae bc bd be") == "(a or b) and (c or d or e)"
+  expect factored("ac ad bc bd ax") == "(a and x) or ((a or b) and (c or d))"
+}
+
+test "the textbook example of algebraic division" {
+  expect factored("adf aef bdf bef cdf cef g") == "g or (f and (d or e) and (a or b or c))"
+}
+
+test "the dearer condition is the one that's written once" {
+  lines = lines_of("ab bc cd de ea")
+  dear = each('a', 'b', 'c', 'd', 'e')
+  rule = factor(lines, letter => if letter == dear { 50 } else { 1 })
+  expect rule.conditions().count(letter => letter == dear) == 1
+}
+
+test "conditions that cost nothing are still pulled out" {
+  expect "{factor(lines_of("ac ad bc bd ax"), _ => 0)}" == factored("ac ad bc bd ax")
 }
 
 type Check = member | age_over(Int)
