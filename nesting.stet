@@ -4,7 +4,7 @@
 import ./division { divide }
 import ./lines { Line, lines_cost, mention_count, without_absorbed }
 import ./rules { Rule }
-import ./search
+import ./search { Divisor }
 
 // The rule that each number in a line stands for, with its cost and its weight in the search. The
 // first parts are the conditions themselves, whose costs are also in `prices`.
@@ -36,12 +36,19 @@ fn nest(given: [Line], take given_parts: Parts) -> Rule<Size> {
 
 // Rewrites quotient × divisor + remainder as quotient × a new part + remainder, unless that would
 // cost more to read.
-fn pull_out(divisor: [Line], edit lines: List<Line>, edit parts: Parts) {
-  division = divide(lines, divisor)
-  part = parts.add(nest(divisor, parts))
+fn pull_out(divisor: Divisor, edit lines: List<Line>, edit parts: Parts) {
+  division = divide(lines, divisor.lines())
+  part = parts.add(rule_for(divisor, parts))
   shorter = division.quotient.map(line => line + [part]) + division.remainder
   if lines_cost(shorter, parts.costs) <= lines_cost(lines, parts.costs) {
     lines = shorter.sorted_by(line => line.size)
+  }
+}
+
+fn rule_for(divisor: Divisor, parts: Parts) -> Rule<Size> {
+  match divisor {
+    :plain(lines) => nest(lines, parts)
+    :group(group) => :at_least(group.needed, parts.rules_of(group.members))
   }
 }
 

@@ -48,6 +48,23 @@ test "conditions that cost nothing are still pulled out" {
   expect "{factor(lines_of("ac ad bc bd ax"), _ => 0)}" == factored("ac ad bc bd ax")
 }
 
+test "any two of four is one group" {
+  expect factored("ab ac ad bc bd cd") == "at least 2 of (a, b, c, d)"
+  expect factored("abc abd acd bcd") == "at least 3 of (a, b, c, d)"
+}
+
+test "a group is found inside a larger rule" {
+  expect factored("xab xac xbc yab yac ybc z") == "z or ((x or y) and at least 2 of (a, b, c))"
+}
+
+test "a group's members can be nested rules" {
+  expect factored("abc abd abe cd ce") == "at least 2 of (c, a and b, d or e)"
+}
+
+test "a group that lacks a line isn't taken for a whole one" {
+  expect factored("ab ac ad bc bd") == "at least 2 of (a, b, c or d)"
+}
+
 type Check = member | age_over(Int)
 
 test "conditions can be cases of the user's own variant" {
