@@ -1,13 +1,11 @@
 // Algebraic division. Reading "and" as times and "or" as plus, it writes some lines as
 // quotient × divisor + remainder.
 
-import ./lines { Line, is_absorbed, joined }
+import ./lines { Line, joined }
 
 pub data Division { quotient: List<Line>, remainder: List<Line> }
 
-// Returns the largest quotient that shares nothing with the divisor. A product may be missing from
-// `lines` if one of them absorbs it, since putting it back accepts nothing new. The lines have to
-// be in order of size for that to be noticed.
+// Returns the largest quotient that has no part in common with the divisor.
 pub fn divide(lines: [Line], divisor: [Line]) -> Division {
   known = Set.of(lines)
   divisor_lines = Set.of(divisor)
@@ -18,7 +16,7 @@ pub fn divide(lines: [Line], divisor: [Line]) -> Division {
     inside = line.filter(part => divisor_parts.has(part))
     outside = line.filter(part => not divisor_parts.has(part))
     is_product = divisor_lines.has(inside)
-      and (quotient.has(outside) or divisor.all(each => is_absorbed(joined(outside, each), known)))
+      and (quotient.has(outside) or divisor.all(each => known.has(joined(outside, each))))
     if is_product { quotient.add(outside) } else { remainder.push(line) }
   }
 

@@ -11,10 +11,9 @@ test "a divisor that doesn't go in leaves everything over" {
     == Division { quotient: [], remainder: [[0, 1], [2, 3]] }
 }
 
-test "a product that a shorter line absorbs needn't be there" {
-  // 012 would be absorbed by 02.
+test "a product that's missing isn't made up, even if it would be absorbed" {
   expect divide([[0, 2], [0, 1, 3]], [[2], [3]])
-    == Division { quotient: [[0, 1]], remainder: [[0, 2]] }
+    == Division { quotient: [], remainder: [[0, 2], [0, 1, 3]] }
 }
 
 type Small = Int where 0 <= it < 5

@@ -1,19 +1,8 @@
-// At-least groups, and how to spot them among lines.
+// Spots at-least groups among lines.
 
+import ./divisors { Group, combinations }
 import ./line_index { LineIndex }
-import ./lines { Line }
-
-// At least `needed` of `members`, which are in ascending order.
-pub data Group { needed: Size, members: List<Size> }
-
-// The lines that spell out "at least `needed` of `members`".
-pub fn combinations(needed: Size, members: [Size]) -> List<Line> {
-  if needed == 0 { return [[]] }
-  if needed > members.size { return [] }
-
-  (others, last) = (members[..members.size - 1], members[members.size - 1])
-  combinations(needed, others) + combinations(needed - 1, others).map(line => line + [last])
-}
+import ./lines { Line, is_absorbed, joined, lines_weight }
 
 // Finds the groups whose members appear nowhere else, so that each can be treated as one part.
 // That includes plain "or"s, which need one member, and "and"s, which need them all. No two of the
@@ -45,4 +34,47 @@ fn interchangeable(part: Size, lines: [Line], index: LineIndex) -> Set<Size> {
     index.rows[other].size == rows.size
       and rows.all(row => index.can_swap(row, part, other) or lines[row].has(other))
   }))
+}
+
+// Finds at-least groups whose members may appear in other lines too, beginning with the one whose
+// lines weigh the most. They may overlap.
+pub fn embedded(lines: [Line], index: LineIndex, weights: [i128]) -> List<Group> {
+  known = Set.of(lines)
+  var covered_weights = Map<Group, i128>(), covered = Set<Line>()
+  for row, line in lines {
+    if covered.has(line) { continue }
+
+    swaps = index.swaps(row, line)
+    for seed in Set.of(swaps.values().filter(parts => parts.size > 1)) {
+      context = line.filter(part => not seed.has(part))
+      candidates = swaps.filter((_, parts) => parts.any(part => seed.has(part))).keys()
+      members = grown(seed, context, candidates, known)
+
+      spelled_out = combinations(seed.size, members).map(each => joined(context, each))
+      present = spelled_out.filter(each => known.has(each))
+      absorbed = spelled_out.filter(each => not known.has(each))
+      group = Group { needed: seed.size, members, absorbed }
+      covered.extend(present)
+      covered_weights.get_or_insert(group, 0) += lines_weight(present, weights)
+    }
+  }
+
+  covered_weights.keys().sorted_by(group => -covered_weights[group])
+}
+
+// Starts from "all of `seed`", and adds each candidate whose new combinations the known lines
+// already accept when `context` holds. Returns the members.
+fn grown(seed: Line, context: Line, candidates: [Size], known: Set<Line>) -> List<Size> {
+  var members = copy seed, stubs = combinations(seed.size - 1, seed)
+  for candidate in candidates {
+    if not stubs.all(stub => is_absorbed(joined(context, stub + [candidate]), known)) { continue }
+    members.push(candidate)
+    stubs = combinations(seed.size - 1, members)
+
+    // A few short lines can absorb exponentially many combinations. A group that's mostly made of
+    // those saves nothing, so it isn't worth listing them.
+    if stubs.size > known.size { break }
+  }
+
+  members.sorted()
 }

@@ -36,6 +36,18 @@ pub fn LineIndex.stand_ins(self, row: Size, part: Size) -> [Size] {
   @completions[@fingerprints[row] ^ scrambled(part)]
 }
 
+// For each part that's not in `line`, which is at `row`, the parts there that it can stand in for.
+pub fn LineIndex.swaps(self, row: Size, line: Line) -> Map<Size, List<Size>> {
+  var swaps = Map<Size, List<Size>>()
+  for part in line {
+    for other in @stand_ins(row, part) {
+      if other != part { swaps.get_or_insert(other, []).push(part) }
+    }
+  }
+
+  swaps
+}
+
 // Whether the line at `row` is another of the lines once `part` is swapped for `other`.
 pub fn LineIndex.can_swap(self, row: Size, part: Size, other: Size) -> Bool {
   @present.has(@fingerprints[row] ^ scrambled(part) ^ scrambled(other))

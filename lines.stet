@@ -42,9 +42,20 @@ pub fn without_absorbed(lines: [Line]) -> List<Line> {
   kept
 }
 
+// Adds those of `extra` that the lines absorb, which changes nothing that they accept. The lines
+// have to be in order of size.
+pub fn with_absorbed(lines: [Line], extra: [Line]) -> List<Line> {
+  known = Set.of(lines)
+  lines + extra.filter(line => is_absorbed(line, known))
+}
+
 // The cost of reading the lines, where `costs` has the cost of each part.
 pub fn lines_cost(lines: [Line], costs: [Int]) -> Int {
   lines.sum(line => line.sum(part => costs[part]))
+}
+
+pub fn lines_weight(lines: [Line], weights: [i128]) -> i128 {
+  lines.sum(line => line.sum(part => weights[part]))
 }
 
 pub fn mention_count(lines: [Line]) -> Int { lines.sum(line => Int(line.size)) }

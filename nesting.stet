@@ -1,10 +1,10 @@
 // Turns numbered lines into a nested rule, by replacing one divisor after another with a new part
 // that stands for it.
 
-import ./division { divide }
+import ./divisors { Divisor, divide_by }
 import ./lines { Line, lines_cost, mention_count, without_absorbed }
 import ./rules { Rule }
-import ./search { Divisor }
+import ./search
 
 // The rule that each number in a line stands for, with its cost and its weight in the search. The
 // first parts are the conditions themselves, whose costs are also in `prices`.
@@ -37,7 +37,7 @@ fn nest(given: [Line], take given_parts: Parts) -> Rule<Size> {
 // Rewrites quotient × divisor + remainder as quotient × a new part + remainder, unless that would
 // cost more to read.
 fn pull_out(divisor: Divisor, edit lines: List<Line>, edit parts: Parts) {
-  division = divide(lines, divisor.lines())
+  division = divide_by(divisor, lines)
   part = parts.add(rule_for(divisor, parts))
   shorter = division.quotient.map(line => line + [part]) + division.remainder
   if lines_cost(shorter, parts.costs) <= lines_cost(lines, parts.costs) {

@@ -1,21 +1,15 @@
 // Chooses what to pull out of some lines next. A poor choice makes a longer rule but never a wrong
 // one, since nesting.stet does the dividing itself.
 
-import ./division { divide }
-import ./groups { Group }
+import ./division { Division }
+import ./divisors { Divisor, Group, divide_by }
+import ./groups
 import ./kernels
 import ./line_index { LineIndex }
-import ./lines { Line }
+import ./lines { Line, lines_weight }
 
-// Something to divide by. Plain lines get nested in their turn, and a group is written as it is.
-pub type Divisor = plain(List<Line>) | group(Group)
-
-pub fn Divisor.lines(self) -> List<Line> {
-  match self {
-    :plain(lines) => lines
-    :group(group) => groups.combinations(group.needed, group.members)
-  }
-}
+// Scoring a group takes a division, so each round only scores the most promising.
+const groups_per_round = 8
 
 // What the search tries to lower. Cost comes first and the number of conditions settles ties, so
 // that conditions which cost nothing are still pulled out.
@@ -30,9 +24,15 @@ pub fn next_divisors(lines: [Line], weights: [i128]) -> List<Divisor> {
   self_contained = groups.self_contained(lines, index)
   if not self_contained.is_empty() { return self_contained.map(divisor_for) }
 
-  candidates = kernels.find(lines, weights)
-  best = candidates.min_by(divisor => weight_after(lines, divisor, weights)) else return []
-  [:plain(best)]
+  candidates = groups.embedded(lines, index, weights).first_items(groups_per_round).map(divisor_for)
+    + kernels.find(lines, weights).map(kernel => Divisor.plain(kernel))
+  scored = candidates.filter_map(divisor => (try weight_after(lines, divisor, weights), divisor))
+  (_, best) = scored.min_by(((weight_left, _)) => weight_left) else return []
+
+  // The divisor was chosen for what it saves once it's written only once, so its quotient is pulled
+  // out in the same round, before another choice can split it up.
+  quotient = divide_by(best, lines).quotient
+  if quotient.size > 1 { [best, :plain(kernels.without_common(quotient))] } else { [best] }
 }
 
 // "At least one of" and "all of" read better as an "or" and an "and".
@@ -42,14 +42,20 @@ fn divisor_for(group: Group) -> Divisor {
   :group(group)
 }
 
-// What the lines would weigh with the quotient and the divisor written once each.
-fn weight_after(lines: [Line], divisor: [Line], weights: [i128]) -> i128 {
-  division = divide(lines, divisor)
-  lines_weight(division.quotient, weights)
-    + lines_weight(divisor, weights)
-    + lines_weight(division.remainder, weights)
-}
+// What the lines would weigh with the quotient and the divisor written once each. It's none if
+// nesting.stet would turn the divisor down: that first writes it beside each line of the quotient,
+// which can weigh more than the lines did if many of a group's lines were absorbed.
+fn weight_after(lines: [Line], divisor: Divisor, weights: [i128]) -> i128? {
+  Division { quotient, remainder } = divide_by(divisor, lines)
+  rest = lines_weight(quotient, weights) + lines_weight(remainder, weights)
+  own = match divisor {
+    :plain(divisor_lines) => lines_weight(divisor_lines, weights)
+    :group(group) => group.members.sum(member => weights[member])
+  }
 
-fn lines_weight(lines: [Line], weights: [i128]) -> i128 {
-  lines.sum(line => line.sum(part => weights[part]))
+  if quotient.is_empty() or rest + own * quotient.size > lines_weight(lines, weights) {
+    return none
+  }
+
+  rest + own
 }

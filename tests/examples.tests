@@ -65,6 +65,21 @@ test "a group that lacks a line isn't taken for a whole one" {
   expect factored("ab ac ad bc bd") == "at least 2 of (a, b, c or d)"
 }
 
+test "a group is found when its members are in other lines too" {
+  expect factored("ab ac ad bc bd cd ax") == "(a and x) or at least 2 of (a, b, c, d)"
+  expect factored("gab gac gad gbc gbd gcd ax") == "(a and x) or (g and at least 2 of (a, b, c, d))"
+}
+
+test "a group is found when another line absorbs some of it" {
+  expect factored("abc abd abe acd ace ade bcd bce bde cde ab")
+    == "(a and b) or at least 3 of (a, b, c, d, e)"
+}
+
+test "groups that share a member are both found" {
+  expect factored("ab ac ad bc bd cd de df dg ef eg fg")
+    == "at least 2 of (a, b, c, d) or at least 2 of (d, e, f, g)"
+}
+
 type Check = member | age_over(Int)
 
 test "conditions can be cases of the user's own variant" {

@@ -1,0 +1,31 @@
+// What the search can propose to divide by.
+
+import ./division { Division }
+import ./lines { Line, with_absorbed }
+
+// Plain lines get nested in their turn, and a group is written as it is.
+pub type Divisor = plain(List<Line>) | group(Group)
+
+// At least `needed` of `members`, which are in ascending order. `absorbed` has any lines that would
+// help to spell the group out, but are missing because shorter ones absorb them.
+pub data Group { needed: Size, members: List<Size>, absorbed: List<Line> = [] }
+
+// The lines have to be in order of size.
+pub fn divide_by(divisor: Divisor, lines: [Line]) -> Division {
+  match divisor {
+    :plain(divisor_lines) => division.divide(lines, divisor_lines)
+    :group(group) => division.divide(
+      with_absorbed(lines, group.absorbed),
+      combinations(group.needed, group.members),
+    )
+  }
+}
+
+// The lines that spell out "at least `needed` of `members`".
+pub fn combinations(needed: Size, members: [Size]) -> List<Line> {
+  if needed == 0 { return [[]] }
+  if needed > members.size { return [] }
+
+  (others, last) = (members[..members.size - 1], members[members.size - 1])
+  combinations(needed, others) + combinations(needed - 1, others).map(line => line + [last])
+}
