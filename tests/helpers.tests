@@ -1,11 +1,22 @@
 // In these tests a condition is a letter, and "ab cd" stands for the lines "a and b" and "c and d".
 
 import factoring { Rule, factor }
+import random
 
 pub fn lines_of(text: Str) -> List<List<Char>> { text.words().map(word => word.char_list()) }
 
 // The nested rule for some lines whose conditions all cost the same, on one line.
 pub fn factored(text: Str) -> Text { "{factor(lines_of(text), _ => 1)}" }
+
+// Generated lists often have a short line that absorbs the rest, so this makes fuller tables.
+pub fn crowded_lines(seed: u64) -> List<List<Char>> {
+  var rng = random.new(seed), letters = "abcdefg".char_list()
+  width = 2 + rng.below(3)
+  List.filled_by(1 + rng.below(40), _ => {
+    rng.shuffle(edit letters)
+    letters[..width + Int(rng.below(4) > 0)].list()
+  })
+}
 
 // Checks what the package promises of any lines, straight from the words of SPEC.md.
 pub fn check_promises(lines: [List<Char>], cost_of: fn(Char) -> u32) {

@@ -3,7 +3,7 @@
 import factoring { factor }
 import random
 
-import ./helpers { check_promises }
+import ./helpers { check_promises, crowded_lines }
 
 // With only a few letters, generated lines often overlap.
 type Letter = Char where 'a' <= it <= 'g'
@@ -18,18 +18,8 @@ test "the promises hold for any lines and costs" (drawn: List<List<Letter>>, cos
   check_promises(plain(drawn), letter => cost_in(costs, letter))
 }
 
-// Generated lists often have a short line that absorbs the rest, so this makes fuller tables.
 test "the promises hold for crowded tables" (seed: u64, costs: [u32; 7]) {
   check_promises(crowded_lines(seed), letter => cost_in(costs, letter))
-}
-
-fn crowded_lines(seed: u64) -> List<List<Char>> {
-  var rng = random.new(seed), letters = "abcdefg".char_list()
-  width = 2 + rng.below(3)
-  List.filled_by(1 + rng.below(40), _ => {
-    rng.shuffle(edit letters)
-    letters[..width + Int(rng.below(4) > 0)].list()
-  })
 }
 
 test "order and repeats don't matter, among lines or inside one" (seed: u64, costs: [u32; 7]) {
