@@ -1,7 +1,7 @@
 // What the search can propose to divide by.
 
 import ./division { Division }
-import ./lines { Line, with_absorbed }
+import ./lines { Line, any_holds, is_true, with_absorbed }
 
 // Plain lines get nested in their turn, and a group is written as it is.
 pub type Divisor = plain(List<Line>) | group(Group)
@@ -10,8 +10,19 @@ pub type Divisor = plain(List<Line>) | group(Group)
 // help to spell the group out, but are missing because shorter ones absorb them.
 pub data Group { needed: Size, members: List<Size>, absorbed: List<Line> = [] }
 
+pub spec fn Divisor.holds(self, case: [Bool]) -> Bool {
+  match self {
+    :plain(lines) => any_holds(lines, case)
+    :group(group) => group.members.count(member => is_true(member, case)) >= group.needed
+  }
+}
+
 // The lines have to be in order of size.
 pub fn divide_by(divisor: Divisor, lines: [Line]) -> Division {
+  claim every case: List<Bool> {
+    any_holds(lines, case) == result.holds(divisor.holds(case), case)
+  }
+
   match divisor {
     :plain(divisor_lines) => division.divide(lines, divisor_lines)
     :group(group) => division.divide(
@@ -23,6 +34,11 @@ pub fn divide_by(divisor: Divisor, lines: [Line]) -> Division {
 
 // The lines that spell out "at least `needed` of `members`".
 pub fn combinations(needed: Size, members: [Size]) -> List<Line> {
+  claim terminates
+  claim every case: List<Bool> {
+    any_holds(result, case) == (members.count(member => is_true(member, case)) >= needed)
+  }
+
   if needed == 0 { return [[]] }
   if needed > members.size { return [] }
 

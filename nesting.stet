@@ -2,7 +2,7 @@
 // that stands for it.
 
 import ./divisors { Divisor, divide_by }
-import ./lines { Line, lines_cost, mention_count, without_absorbed }
+import ./lines { Line, lines_cost, mention_count, shortest_first, without_absorbed }
 import ./rules { Rule }
 import ./search
 
@@ -41,7 +41,7 @@ fn pull_out(divisor: Divisor, edit lines: List<Line>, edit parts: Parts) {
   part = parts.add(rule_for(divisor, parts))
   shorter = division.quotient.map(line => line + [part]) + division.remainder
   if lines_cost(shorter, parts.costs) <= lines_cost(lines, parts.costs) {
-    lines = shorter.sorted_by(line => line.size)
+    lines = shortest_first(shorter)
   }
 }
 
