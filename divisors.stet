@@ -43,5 +43,8 @@ pub fn combinations(needed: Size, members: [Size]) -> List<Line> {
   if needed > members.size { return [] }
 
   (others, last) = (members[..members.size - 1], members[members.size - 1])
+
+  // allow(deep-input): a group has at least as many lines as members, so the depth is at most about
+  // the square root of the table's size.
   combinations(needed, others) + combinations(needed - 1, others).map(line => line + [last])
 }

@@ -1,9 +1,12 @@
 // Turns numbered lines into a nested rule, by replacing one divisor after another with a new part
 // that stands for it.
 
+import ./division { Division }
 import ./divisors { Divisor, divide_by }
-import ./lines { Line, lines_cost, mention_count, shortest_first, without_absorbed }
-import ./rules { Rule }
+import ./lines {
+  Line, all_hold, any_holds, lines_cost, mention_count, shortest_first, without_absorbed,
+}
+import ./rules { Rule, is_met_in }
 import ./search
 
 // The rule that each number in a line stands for, with its cost and its weight in the search. The
@@ -15,18 +18,46 @@ type Parts {
   weights: List<i128> = [],
 }
 
+// The parts that are true in a case, which lists the conditions that are.
+spec fn Parts.values(self, case: [Size]) -> [Bool] { @rules.map(rule => is_met_in(rule, case)) }
+
 // `prices` has the reading cost of each condition that the lines name.
 pub fn nest_lines(lines: [Line], prices: [u32]) -> Rule<Size> {
+  claim every case: List<Size> {
+    is_met_in(result, case) == any line in lines {
+      every number in line { number < prices.size and case.has(number) }
+    }
+  }
+
   var parts = Parts { prices }
-  for number in 0..prices.size { _ = parts.add(:condition(number)) }
-  nest(lines, parts)
+  for number in 0..prices.size {
+    invariant parts.rules.size == number and parts.prices == prices
+    invariant every at, rule in parts.rules { rule is :condition(named) and named == at }
+
+    _ = parts.add(:condition(number))
+  }
+
+  rules.in_reading_order(nest(lines, parts))
 }
 
-fn nest(given: [Line], take given_parts: Parts) -> Rule<Size> {
-  var lines = without_absorbed(given), parts = given_parts
+fn nest(given: [Line], given_parts: Parts) -> Rule<Size> {
+  claim every case: List<Size> {
+    is_met_in(result, case) == any_holds(given, given_parts.values(case))
+  }
+
+  var lines = without_absorbed(given), parts = copy given_parts
   loop {
+    invariant every case: List<Size> {
+      any_holds(lines, parts.values(case)) == any_holds(given, given_parts.values(case))
+    }
+
     mentions = mention_count(lines)
     for divisor in search.next_divisors(lines, parts.weights) {
+      invariant every case: List<Size> {
+        any_holds(lines, parts.values(case)) == any_holds(given, given_parts.values(case))
+      }
+
+      // allow(slow-guard): the check is one pass over the lines, and dividing makes several.
       pull_out(divisor, edit lines, edit parts)
     }
 
@@ -37,23 +68,56 @@ fn nest(given: [Line], take given_parts: Parts) -> Rule<Size> {
 // Rewrites quotient × divisor + remainder as quotient × a new part + remainder, unless that would
 // cost more to read.
 fn pull_out(divisor: Divisor, edit lines: List<Line>, edit parts: Parts) {
-  division = divide_by(divisor, lines)
-  part = parts.add(rule_for(divisor, parts))
-  shorter = division.quotient.map(line => line + [part]) + division.remainder
+  require parts.has_all(lines)
+  claim every case: List<Size> {
+    any_holds(lines, parts.values(case)) == any_holds(old lines, (old parts).values(case))
+  }
+
+  spec before = parts
+
+  // allow(slow-guard): the check is one pass over the lines, and dividing makes several.
+  shorter = parts.substitute(divide_by(divisor, lines), rule_for(divisor, parts))
+  prove every case: List<Size> {
+    any_holds(lines, parts.values(case)) == any_holds(lines, before.values(case))
+  }
+
   if lines_cost(shorter, parts.costs) <= lines_cost(lines, parts.costs) {
     lines = shortest_first(shorter)
   }
 }
 
 fn rule_for(divisor: Divisor, parts: Parts) -> Rule<Size> {
+  claim every case: List<Size> { is_met_in(result, case) == divisor.holds(parts.values(case)) }
+
   match divisor {
     :plain(lines) => nest(lines, parts)
     :group(group) => :at_least(group.needed, parts.rules_of(group.members))
   }
 }
 
+// Adds `rule` as a part, and returns the lines of quotient × that part + remainder.
+fn Parts.substitute(edit self, division: Division, rule: Rule<Size>) -> List<Line> {
+  require @has_all(division.quotient), @has_all(division.remainder)
+  claim @prices == old @prices
+    and @rules.size == old @rules.size + 1
+    and (old @rules).is_prefix_of(@rules)
+  claim every case: List<Size> {
+    any_holds(result, @values(case))
+      == division.holds(is_met_in(rule, case), (old self).values(case))
+  }
+
+  part = @add(rule)
+  division.quotient.map(line => line + [part]) + division.remainder
+}
+
 // Returns the new part's number, which is higher than any other.
 fn Parts.add(edit self, take rule: Rule<Size>) -> Size {
+  claim result == old @rules.size and @prices == old @prices
+  claim @rules.size == result + 1 and (old @rules).is_prefix_of(@rules) and @rules[result] == rule
+  claim every case: List<Size> {
+    @values(case) == (old self).values(case) + [is_met_in(rule, case)]
+  }
+
   cost = rule.cost(number => @prices[number])
   @costs.push(cost)
   @weights.push(search.weight(cost, rule.conditions().size))
@@ -61,8 +125,25 @@ fn Parts.add(edit self, take rule: Rule<Size>) -> Size {
   @rules.size - 1
 }
 
-fn Parts.written_out(self, lines: [Line]) -> Rule<Size> {
-  rules.any_of(lines.map(line => rules.all_of(@rules_of(line))))
+fn Parts.has_all(self, lines: [Line]) -> Bool {
+  lines.all(line => line.all(part => part < @rules.size))
 }
 
-fn Parts.rules_of(self, line: [Size]) -> List<Rule<Size>> { line.map(part => @rules[part]) }
+fn Parts.written_out(self, lines: [Line]) -> Rule<Size> {
+  claim every case: List<Size> { is_met_in(result, case) == any_holds(lines, @values(case)) }
+
+  rules.any_of(lines.map(line => @line_rule(line)))
+}
+
+fn Parts.line_rule(self, line: Line) -> Rule<Size> {
+  claim every case: List<Size> { is_met_in(result, case) == all_hold(line, @values(case)) }
+
+  rules.all_of(@rules_of(line))
+}
+
+fn Parts.rules_of(self, line: [Size]) -> List<Rule<Size>> {
+  claim result.size == line.size
+  claim every at, part in line { part < @rules.size and result[at] == @rules[part] }
+
+  line.map(part => @rules[part])
+}

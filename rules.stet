@@ -8,14 +8,44 @@ pub type Rule<C: Owned> =
   | any_of(List<Rule<C>>)
   | at_least(Size, List<Rule<C>>)
 
+// What a rule means, for the claims.
+pub spec fn is_met<C: Owned>(rule: Rule<C>, holds: fn(C) -> Bool) -> Bool {
+  match rule {
+    :condition(condition) => holds(condition)
+    :all_of(parts) => every part in parts { is_met(part, holds) }
+    :any_of(parts) => any part in parts { is_met(part, holds) }
+    :at_least(needed, parts) => parts.count(part => is_met(part, holds)) >= needed
+  }
+}
+
+// The same, for a case that's given as a list of the conditions that are true.
+pub spec fn is_met_in<C: Equal + Owned>(rule: Rule<C>, case: [C]) -> Bool {
+  is_met(rule, condition => case.has(condition))
+}
+
 // Whether the rule accepts a case. `holds` says which conditions are true in that case.
 pub fn Rule.accepts(self, holds: fn(C) -> Bool) -> Bool {
+  claim result == is_met(self, holds)
+
   match self {
     :condition(condition) => holds(condition)
-    :all_of(parts) => parts.all(part => part.accepts(holds))
-    :any_of(parts) => parts.any(part => part.accepts(holds))
-    :at_least(needed, parts) => parts.count(part => part.accepts(holds)) >= needed
+    :all_of(parts) => count_accepting(parts, holds) == parts.size
+    :any_of(parts) => count_accepting(parts, holds) > 0
+    :at_least(needed, parts) => count_accepting(parts, holds) >= needed
   }
+}
+
+fn count_accepting<C: Owned>(parts: [Rule<C>], holds: fn(C) -> Bool) -> Int {
+  claim result == parts.count(part => is_met(part, holds))
+
+  var count = 0
+  for at, part in parts {
+    invariant count == parts[..at].count(each => is_met(each, holds))
+
+    if part.accepts(holds) { count += 1 }
+  }
+
+  count
 }
 
 // The cost of reading the rule, which counts a condition each time that it appears.
@@ -36,9 +66,18 @@ pub fn Rule.conditions<C: Copy + Owned>(self) -> List<C> {
 }
 
 // Joins parts by "and", without an "and" inside another or a group of one.
-pub fn all_of<C: Copy + Owned>(parts: [Rule<C>]) -> Rule<C> {
+pub fn all_of<C: Equal + Copy + Owned>(parts: [Rule<C>]) -> Rule<C> {
+  claim every case: List<C> {
+    is_met_in(result, case) == every part in parts { is_met_in(part, case) }
+  }
+
   var flat = List<Rule<C>>()
-  for part in parts {
+  for at, part in parts {
+    invariant every case: List<C> {
+      (every each in flat { is_met_in(each, case) })
+        == every each in parts[..at] { is_met_in(each, case) }
+    }
+
     if part is :all_of(inner) { flat.extend(inner) } else { flat.push(part) }
   }
 
@@ -46,27 +85,67 @@ pub fn all_of<C: Copy + Owned>(parts: [Rule<C>]) -> Rule<C> {
 }
 
 // Joins parts by "or", without an "or" inside another or a group of one.
-pub fn any_of<C: Copy + Owned>(parts: [Rule<C>]) -> Rule<C> {
+pub fn any_of<C: Equal + Copy + Owned>(parts: [Rule<C>]) -> Rule<C> {
+  claim every case: List<C> {
+    is_met_in(result, case) == any part in parts { is_met_in(part, case) }
+  }
+
   var flat = List<Rule<C>>()
-  for part in parts {
+  for at, part in parts {
+    invariant every case: List<C> {
+      (any each in flat { is_met_in(each, case) })
+        == any each in parts[..at] { is_met_in(each, case) }
+    }
+
     if part is :any_of(inner) { flat.extend(inner) } else { flat.push(part) }
   }
 
   if flat is [only] { only } else { :any_of(flat) }
 }
 
-// Replaces each number by the condition at that position, and puts each group's short parts first.
-pub fn labeled<C: Copy + Owned>(rule: Rule<Size>, conditions: [C]) -> Rule<C> {
+// Replaces each number by the condition at that position.
+pub fn labeled<C: Equal + Copy + Owned>(rule: Rule<Size>, conditions: [C]) -> Rule<C> {
+  claim every case: List<C> {
+    every numbers: List<Size> {
+      if is_same_case(numbers, case, conditions) {
+        is_met_in(result, case) == is_met_in(rule, numbers)
+      }
+    }
+  }
+
   match rule {
     :condition(number) => :condition(conditions[number])
-    :all_of(parts) => :all_of(labeled_parts(parts, conditions))
-    :any_of(parts) => :any_of(labeled_parts(parts, conditions))
-    :at_least(needed, parts) => :at_least(needed, labeled_parts(parts, conditions))
+    :all_of(parts) => :all_of(parts.map(part => labeled(part, conditions)))
+    :any_of(parts) => :any_of(parts.map(part => labeled(part, conditions)))
+    :at_least(needed, parts) => :at_least(needed, parts.map(part => labeled(part, conditions)))
   }
 }
 
-fn labeled_parts<C: Copy + Owned>(parts: [Rule<Size>], conditions: [C]) -> List<Rule<C>> {
-  parts.sorted_by(reading_order).map(part => labeled(part, conditions))
+// `numbers` has the positions of just those conditions that are true in `case`.
+pub spec fn is_same_case<C: Equal>(numbers: [Size], case: [C], conditions: [C]) -> Bool {
+  every number, condition in conditions { numbers.has(number) == case.has(condition) }
+}
+
+// Puts each group's short parts first.
+pub fn in_reading_order(rule: Rule<Size>) -> Rule<Size> {
+  claim every case: List<Size> { is_met_in(result, case) == is_met_in(rule, case) }
+
+  match rule {
+    :condition(_) => rule
+    :all_of(parts) => :all_of(short_first(parts.map(part => in_reading_order(part))))
+    :any_of(parts) => :any_of(short_first(parts.map(part => in_reading_order(part))))
+    :at_least(needed, parts) =>
+      :at_least(needed, short_first(parts.map(part => in_reading_order(part))))
+  }
+}
+
+fn short_first(parts: [Rule<Size>]) -> List<Rule<Size>> {
+  claim result.size == parts.size
+  claim every case: List<Size> {
+    result.count(part => is_met_in(part, case)) == parts.count(part => is_met_in(part, case))
+  }
+
+  parts.sorted_by(reading_order)
 }
 
 fn reading_order(rule: Rule<Size>) -> (Size, List<Size>) {
