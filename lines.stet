@@ -15,6 +15,14 @@ pub spec fn any_holds(lines: [Line], case: [Bool]) -> Bool {
   any line in lines { all_hold(line, case) }
 }
 
+pub spec fn line_cost(line: [Size], costs: [Int]) -> Int {
+  line.sum(part => if part < costs.size { costs[part] } else { 0 })
+}
+
+pub spec fn total_cost(lines: [Line], costs: [Int]) -> Int {
+  lines.sum(line => line_cost(line, costs))
+}
+
 // Whether `line` asks for everything that `other` does.
 pub fn includes(line: [Size], other: [Size]) -> Bool {
   claim if result {
@@ -58,6 +66,7 @@ pub fn is_absorbed(line: Line, known: Set<Line>) -> Bool {
 }
 
 pub fn shortest_first(lines: [Line]) -> List<Line> {
+  claim every costs: List<Int> { total_cost(result, costs) == total_cost(lines, costs) }
   claim every case: List<Bool> { any_holds(result, case) == any_holds(lines, case) }
 
   lines.sorted_by(line => line.size)
@@ -65,11 +74,21 @@ pub fn shortest_first(lines: [Line]) -> List<Line> {
 
 // Drops the lines that repeat or include another, and returns the rest in order of size.
 pub fn without_absorbed(lines: [Line]) -> List<Line> {
+  claim every costs: List<Int> {
+    if costs.all(cost => cost >= 0) { total_cost(result, costs) <= total_cost(lines, costs) }
+  }
+
   claim every case: List<Bool> { any_holds(result, case) == any_holds(lines, case) }
 
   var kept = List<Line>(), known = Set<Line>()
   by_size = shortest_first(lines)
   for at, line in by_size {
+    invariant every costs: List<Int> {
+      if costs.all(cost => cost >= 0) {
+        total_cost(kept, costs) <= total_cost(by_size[..at], costs)
+      }
+    }
+
     invariant every other in known { kept.has(other) }
     invariant every case: List<Bool> { any_holds(kept, case) == any_holds(by_size[..at], case) }
 
@@ -92,6 +111,8 @@ pub fn with_absorbed(lines: [Line], extra: [Line]) -> List<Line> {
 
 // The cost of reading the lines, where `costs` has the cost of each part.
 pub fn lines_cost(lines: [Line], costs: [Int]) -> Int {
+  claim result == total_cost(lines, costs)
+
   lines.sum(line => line.sum(part => costs[part]))
 }
 

@@ -4,9 +4,10 @@
 import ./division { Division }
 import ./divisors { Divisor, divide_by }
 import ./lines {
-  Line, all_hold, any_holds, lines_cost, mention_count, shortest_first, without_absorbed,
+  Line, all_hold, any_holds, line_cost, lines_cost, mention_count, shortest_first, total_cost,
+  without_absorbed,
 }
-import ./rules { Rule, is_met_in }
+import ./rules { Rule, cost_at, is_met_in, price_at }
 import ./search
 
 // The rule that each number in a line stands for, with its cost and its weight in the search. The
@@ -17,12 +18,16 @@ type Parts {
   costs: List<Int> = [],
   weights: List<i128> = [],
 }
+  claim @costs.size == @rules.size
+  claim every at, rule in @rules { @costs[at] == cost_at(rule, @prices) }
+  claim every cost in @costs { cost >= 0 }
 
 // The parts that are true in a case, which lists the conditions that are.
 spec fn Parts.values(self, case: [Size]) -> [Bool] { @rules.map(rule => is_met_in(rule, case)) }
 
 // `prices` has the reading cost of each condition that the lines name.
 pub fn nest_lines(lines: [Line], prices: [u32]) -> Rule<Size> {
+  claim cost_at(result, prices) <= lines.sum(line => line.sum(number => price_at(number, prices)))
   claim every case: List<Size> {
     is_met_in(result, case) == any line in lines {
       every number in line { number < prices.size and case.has(number) }
@@ -37,22 +42,31 @@ pub fn nest_lines(lines: [Line], prices: [u32]) -> Rule<Size> {
     _ = parts.add(:condition(number))
   }
 
+  prove every line in lines {
+    line_cost(line, parts.costs) == line.sum(number => price_at(number, prices))
+  }
+
   rules.in_reading_order(nest(lines, parts))
 }
 
 fn nest(given: [Line], given_parts: Parts) -> Rule<Size> {
+  claim cost_at(result, given_parts.prices) <= total_cost(given, given_parts.costs)
   claim every case: List<Size> {
     is_met_in(result, case) == any_holds(given, given_parts.values(case))
   }
 
   var lines = without_absorbed(given), parts = copy given_parts
   loop {
+    invariant parts.prices == given_parts.prices
+      and total_cost(lines, parts.costs) <= total_cost(given, given_parts.costs)
     invariant every case: List<Size> {
       any_holds(lines, parts.values(case)) == any_holds(given, given_parts.values(case))
     }
 
     mentions = mention_count(lines)
     for divisor in search.next_divisors(lines, parts.weights) {
+      invariant parts.prices == given_parts.prices
+        and total_cost(lines, parts.costs) <= total_cost(given, given_parts.costs)
       invariant every case: List<Size> {
         any_holds(lines, parts.values(case)) == any_holds(given, given_parts.values(case))
       }
@@ -69,6 +83,8 @@ fn nest(given: [Line], given_parts: Parts) -> Rule<Size> {
 // cost more to read.
 fn pull_out(divisor: Divisor, edit lines: List<Line>, edit parts: Parts) {
   require parts.has_all(lines)
+  claim parts.prices == old parts.prices
+  claim total_cost(lines, parts.costs) <= total_cost(old lines, old parts.costs)
   claim every case: List<Size> {
     any_holds(lines, parts.values(case)) == any_holds(old lines, (old parts).values(case))
   }
@@ -79,6 +95,10 @@ fn pull_out(divisor: Divisor, edit lines: List<Line>, edit parts: Parts) {
   shorter = parts.substitute(divide_by(divisor, lines), rule_for(divisor, parts))
   prove every case: List<Size> {
     any_holds(lines, parts.values(case)) == any_holds(lines, before.values(case))
+  }
+
+  prove every line in lines {
+    line_cost(line, parts.costs) == line_cost(line, before.costs)
   }
 
   if lines_cost(shorter, parts.costs) <= lines_cost(lines, parts.costs) {
@@ -98,6 +118,7 @@ fn rule_for(divisor: Divisor, parts: Parts) -> Rule<Size> {
 // Adds `rule` as a part, and returns the lines of quotient × that part + remainder.
 fn Parts.substitute(edit self, division: Division, rule: Rule<Size>) -> List<Line> {
   require @has_all(division.quotient), @has_all(division.remainder)
+  claim (old @costs).is_prefix_of(@costs)
   claim @prices == old @prices
     and @rules.size == old @rules.size + 1
     and (old @rules).is_prefix_of(@rules)
@@ -112,15 +133,17 @@ fn Parts.substitute(edit self, division: Division, rule: Rule<Size>) -> List<Lin
 
 // Returns the new part's number, which is higher than any other.
 fn Parts.add(edit self, take rule: Rule<Size>) -> Size {
+  claim (old @costs).is_prefix_of(@costs)
   claim result == old @rules.size and @prices == old @prices
   claim @rules.size == result + 1 and (old @rules).is_prefix_of(@rules) and @rules[result] == rule
   claim every case: List<Size> {
     @values(case) == (old self).values(case) + [is_met_in(rule, case)]
   }
 
-  cost = rule.cost(number => @prices[number])
+  conditions = rule.conditions()
+  cost = conditions.sum(number => Int(@prices[number]))
   @costs.push(cost)
-  @weights.push(search.weight(cost, rule.conditions().size))
+  @weights.push(search.weight(cost, conditions.size))
   @rules.push(Frozen.of(rule))
   @rules.size - 1
 }
@@ -130,15 +153,21 @@ fn Parts.has_all(self, lines: [Line]) -> Bool {
 }
 
 fn Parts.written_out(self, lines: [Line]) -> Rule<Size> {
+  claim cost_at(result, @prices) == total_cost(lines, @costs)
   claim every case: List<Size> { is_met_in(result, case) == any_holds(lines, @values(case)) }
 
-  rules.any_of(lines.map(line => @line_rule(line)))
+  sides = lines.map(line => @line_rule(line))
+  proof rules.costs_add_up(sides, @prices)
+  rules.any_of(sides)
 }
 
 fn Parts.line_rule(self, line: Line) -> Rule<Size> {
+  claim cost_at(result, @prices) == line_cost(line, @costs)
   claim every case: List<Size> { is_met_in(result, case) == all_hold(line, @values(case)) }
 
-  rules.all_of(@rules_of(line))
+  factors = @rules_of(line)
+  proof rules.costs_add_up(factors, @prices)
+  rules.all_of(factors)
 }
 
 fn Parts.rules_of(self, line: [Size]) -> List<Rule<Size>> {

@@ -23,6 +23,41 @@ pub spec fn is_met_in<C: Equal + Owned>(rule: Rule<C>, case: [C]) -> Bool {
   is_met(rule, condition => case.has(condition))
 }
 
+// What someone reads in a rule, for the claims.
+pub spec fn mentions<C: Copy + Owned>(rule: Rule<C>) -> [C] {
+  match rule {
+    :condition(condition) => [condition]
+    :all_of(parts) | :any_of(parts) | :at_least(_, parts) => parts.flat_map(part => mentions(part))
+  }
+}
+
+pub spec fn mentions_in<C: Copy + Owned>(parts: [Rule<C>]) -> [C] {
+  parts.flat_map(part => mentions(part))
+}
+
+// What a rule over numbered conditions costs.
+pub spec fn cost_at(rule: Rule<Size>, prices: [u32]) -> Int {
+  mentions(rule).sum(number => price_at(number, prices))
+}
+
+pub spec fn price_at(number: Int, prices: [u32]) -> Int {
+  if 0 <= number < prices.size { prices[number] } else { 0 }
+}
+
+pub proof fn costs_add_up(parts: [Rule<Size>], prices: [u32]) {
+  claim mentions_in(parts).sum(number => price_at(number, prices))
+    == parts.sum(part => cost_at(part, prices))
+}
+
+pub proof fn group_cost(rule: Rule<Size>, prices: [u32]) {
+  about cost_at(rule, prices)
+  claim if rule is :all_of(parts) | :any_of(parts) | :at_least(_, parts) {
+    cost_at(rule, prices) == parts.sum(part => cost_at(part, prices))
+  }
+
+  if rule is :all_of(parts) | :any_of(parts) | :at_least(_, parts) { costs_add_up(parts, prices) }
+}
+
 // Whether the rule accepts a case. `holds` says which conditions are true in that case.
 pub fn Rule.accepts(self, holds: fn(C) -> Bool) -> Bool {
   claim result == is_met(self, holds)
@@ -49,19 +84,28 @@ fn count_accepting<C: Owned>(parts: [Rule<C>], holds: fn(C) -> Bool) -> Int {
 }
 
 // The cost of reading the rule, which counts a condition each time that it appears.
-pub fn Rule.cost(self, cost_of: fn(C) -> u32) -> Int {
-  match self {
-    :condition(condition) => cost_of(condition)
-    :all_of(parts) | :any_of(parts) | :at_least(_, parts) => parts.sum(part => part.cost(cost_of))
-  }
+pub fn Rule.cost<C: Copy + Owned>(self, cost_of: fn(C) -> u32) -> Int {
+  claim result == mentions(self).sum(condition => Int(cost_of(condition)))
+
+  @conditions().sum(condition => Int(cost_of(condition)))
 }
 
 // The rule's conditions in the order that they're read, each as often as it appears.
 pub fn Rule.conditions<C: Copy + Owned>(self) -> List<C> {
+  claim identical(result, mentions(self))
+
   match self {
     :condition(condition) => [condition]
-    :all_of(parts) | :any_of(parts) | :at_least(_, parts) =>
-      parts.flat_map(part => part.conditions())
+    :all_of(parts) | :any_of(parts) | :at_least(_, parts) => {
+      var found = List<C>()
+      for at, part in parts {
+        invariant identical(found, mentions_in(parts[..at]))
+
+        found.append(part.conditions())
+      }
+
+      found
+    }
   }
 }
 
@@ -71,8 +115,11 @@ pub fn all_of<C: Equal + Copy + Owned>(parts: [Rule<C>]) -> Rule<C> {
     is_met_in(result, case) == every part in parts { is_met_in(part, case) }
   }
 
+  claim mentions(result) == mentions_in(parts)
+
   var flat = List<Rule<C>>()
   for at, part in parts {
+    invariant mentions_in(flat) == mentions_in(parts[..at])
     invariant every case: List<C> {
       (every each in flat { is_met_in(each, case) })
         == every each in parts[..at] { is_met_in(each, case) }
@@ -90,8 +137,11 @@ pub fn any_of<C: Equal + Copy + Owned>(parts: [Rule<C>]) -> Rule<C> {
     is_met_in(result, case) == any part in parts { is_met_in(part, case) }
   }
 
+  claim mentions(result) == mentions_in(parts)
+
   var flat = List<Rule<C>>()
   for at, part in parts {
+    invariant mentions_in(flat) == mentions_in(parts[..at])
     invariant every case: List<C> {
       (any each in flat { is_met_in(each, case) })
         == any each in parts[..at] { is_met_in(each, case) }
@@ -105,6 +155,7 @@ pub fn any_of<C: Equal + Copy + Owned>(parts: [Rule<C>]) -> Rule<C> {
 
 // Replaces each number by the condition at that position.
 pub fn labeled<C: Equal + Copy + Owned>(rule: Rule<Size>, conditions: [C]) -> Rule<C> {
+  claim are_labels(mentions(result), mentions(rule), conditions)
   claim every case: List<C> {
     every numbers: List<Size> {
       if is_same_case(numbers, case, conditions) {
@@ -115,9 +166,46 @@ pub fn labeled<C: Equal + Copy + Owned>(rule: Rule<Size>, conditions: [C]) -> Ru
 
   match rule {
     :condition(number) => :condition(conditions[number])
-    :all_of(parts) => :all_of(parts.map(part => labeled(part, conditions)))
-    :any_of(parts) => :any_of(parts.map(part => labeled(part, conditions)))
-    :at_least(needed, parts) => :at_least(needed, parts.map(part => labeled(part, conditions)))
+    :all_of(parts) => :all_of(labeled_parts(parts, conditions))
+    :any_of(parts) => :any_of(labeled_parts(parts, conditions))
+    :at_least(needed, parts) => :at_least(needed, labeled_parts(parts, conditions))
+  }
+}
+
+fn labeled_parts<C: Equal + Copy + Owned>(parts: [Rule<Size>], conditions: [C]) -> List<Rule<C>> {
+  claim result.size == parts.size
+  claim are_labels(mentions_in(result), mentions_in(parts), conditions)
+  claim every case: List<C> {
+    every numbers: List<Size> {
+      if is_same_case(numbers, case, conditions) {
+        every at, part in parts { is_met_in(result[at], case) == is_met_in(part, numbers) }
+      }
+    }
+  }
+
+  var done = List<Rule<C>>()
+  for at, part in parts {
+    invariant done.size == at
+      and are_labels(mentions_in(done), mentions_in(parts[..at]), conditions)
+    invariant every case: List<C> {
+      every numbers: List<Size> {
+        if is_same_case(numbers, case, conditions) {
+          every earlier in 0..at {
+            is_met_in(done[earlier], case) == is_met_in(parts[earlier], numbers)
+          }
+        }
+      }
+    }
+
+    done.push(labeled(part, conditions))
+  }
+
+  done
+}
+
+pub spec fn are_labels<C: Equal>(labels: [C], numbers: [Size], conditions: [C]) -> Bool {
+  labels.size == numbers.size and every at, number in numbers {
+    number < conditions.size and labels[at] == conditions[number]
   }
 }
 
@@ -128,6 +216,7 @@ pub spec fn is_same_case<C: Equal>(numbers: [Size], case: [C], conditions: [C]) 
 
 // Puts each group's short parts first.
 pub fn in_reading_order(rule: Rule<Size>) -> Rule<Size> {
+  claim every prices: List<u32> { cost_at(result, prices) == cost_at(rule, prices) }
   claim every case: List<Size> { is_met_in(result, case) == is_met_in(rule, case) }
 
   match rule {
@@ -141,6 +230,10 @@ pub fn in_reading_order(rule: Rule<Size>) -> Rule<Size> {
 
 fn short_first(parts: [Rule<Size>]) -> List<Rule<Size>> {
   claim result.size == parts.size
+  claim every prices: List<u32> {
+    result.sum(part => cost_at(part, prices)) == parts.sum(part => cost_at(part, prices))
+  }
+
   claim every case: List<Size> {
     result.count(part => is_met_in(part, case)) == parts.count(part => is_met_in(part, case))
   }
