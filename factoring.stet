@@ -13,11 +13,16 @@ pub type SameText = tables.SameText
 // `cost_of` says how much each condition costs to read, and is called once for each at most.
 pub fn factor<C: Key + Copy + Owned + Shown>(lines: [List<C>], cost_of: fn(C) -> u32) -> Rule<C>
     fails SameText {
+  claim fails == tables.has_same_text(lines)
   claim if succeeds {
     every case: List<C> { is_met_in(result, case) == some_line_holds(lines, case) }
   }
 
   table = tables.table_of(lines)
+  prove every case: List<C> { table.holds(case) == some_line_holds(lines, case) } by {
+    tables.means_the_same(table, lines, case)
+  }
+
   rule_for(table, table.varying.map(cost_of))
 }
 
