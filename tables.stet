@@ -181,3 +181,17 @@ pub spec fn Table.holds<C: Equal + Owned>(self, case: [C]) -> Bool {
 pub spec fn numbers_hold<C: Equal>(line: [Size], conditions: [C], case: [C]) -> Bool {
   every number in line { number < conditions.size and case.has(conditions[number]) }
 }
+
+// The two lists have the same lines, if order and repeats are ignored both among and inside them.
+pub spec fn are_same_lines<C: Equal>(first: [List<C>], second: [List<C>]) -> Bool {
+  has_lines_of(first, second) and has_lines_of(second, first)
+}
+
+spec fn has_lines_of<C: Equal>(lines: [List<C>], others: [List<C>]) -> Bool {
+  every other in others {
+    any line in lines {
+      (every condition in line { other.has(condition) })
+        and every condition in other { line.has(condition) }
+    }
+  }
+}

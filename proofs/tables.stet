@@ -148,3 +148,58 @@ proof fn sum_by_matching<X: Exact, Y: Exact>(
     sum_by_matching(xs[..xs.size - 1], ys.without(at), matches, x_worth, y_worth)
   }
 }
+
+// Lines that differ only in order and repeats have the same table.
+pub proof fn only_one_table<C: Key + Owned + Shown>(
+  first: Table<C>,
+  second: Table<C>,
+  first_lines: [List<C>],
+  second_lines: [List<C>],
+) {
+  require first.describes(first_lines), second.describes(second_lines)
+  require are_same_lines(first_lines, second_lines)
+  claim identical(first, second)
+
+  same_conditions(first_lines, second_lines)
+  one_text_order(first.shared, second.shared)
+  one_text_order(first.varying, second.varying)
+  numbered_lines_carry_over(first.lines, second.lines, first_lines, second_lines, first.varying)
+  numbered_lines_carry_over(second.lines, first.lines, second_lines, first_lines, first.varying)
+  same_members_sorted(first.lines, second.lines, (a, b) => a < b)
+}
+
+pub proof fn same_conditions<C: Key>(first: [List<C>], second: [List<C>]) {
+  require are_same_lines(first, second)
+  claim every condition: C { is_used(condition, first) == is_used(condition, second) }
+  claim every condition: C { is_shared(condition, first) == is_shared(condition, second) }
+}
+
+proof fn one_text_order<C: Key + Shown>(first: [C], second: [C]) {
+  require is_in_text_order(first), is_in_text_order(second)
+  require every condition: C { first.has(condition) == second.has(condition) }
+  claim identical(first, second)
+
+  prove every condition in first { second.has(condition) }
+  prove every condition in second { first.has(condition) }
+
+  same_members_sorted(first, second, (a, b) => text_of(a) < text_of(b))
+}
+
+proof fn numbered_lines_carry_over<C: Key>(
+  from: [Line],
+  to: [Line],
+  from_lines: [List<C>],
+  to_lines: [List<C>],
+  conditions: [C],
+) {
+  require are_numbered(from, from_lines, conditions), are_numbered(to, to_lines, conditions)
+  require has_lines_of(to_lines, from_lines)
+  claim every numbers in from { to.has(numbers) } by {
+    prove any line in to_lines { is_numbered(numbers, line, conditions) }
+    if to_lines.first_where(line => is_numbered(numbers, line, conditions)) is some(line) {
+      if to.first_where(other => is_numbered(other, line, conditions)) is some(other) {
+        one_numbering(numbers, other, line, conditions)
+      }
+    }
+  }
+}
