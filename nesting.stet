@@ -71,6 +71,8 @@ fn nest(given: [Line], given_parts: Parts) -> Rule<Size> {
         any_holds(lines, parts.values(case)) == any_holds(given, given_parts.values(case))
       }
 
+      // allow(may-not-terminate): a divisor that gets nested either has shorter lines than these,
+      // or repeats no part and so needs no nesting. That also limits the depth.
       // allow(slow-guard): the check is one pass over the lines, and dividing makes several.
       pull_out(divisor, edit lines, edit parts)
     }
