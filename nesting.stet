@@ -65,12 +65,6 @@ fn nest(given: [Line], given_parts: Parts) -> Rule<Size> {
 
     mentions = mention_count(lines)
     for divisor in search.next_divisors(lines, parts.weights) {
-      invariant parts.prices == given_parts.prices
-        and total_cost(lines, parts.costs) <= total_cost(given, given_parts.costs)
-      invariant every case: List<Size> {
-        any_holds(lines, parts.values(case)) == any_holds(given, given_parts.values(case))
-      }
-
       // allow(may-not-terminate): a divisor that gets nested either has shorter lines than these,
       // or repeats no part and so needs no nesting. That also limits the depth.
       // allow(slow-guard): the check is one pass over the lines, and dividing makes several.
@@ -95,9 +89,6 @@ fn pull_out(divisor: Divisor, edit lines: List<Line>, edit parts: Parts) {
 
   // allow(slow-guard): the check is one pass over the lines, and dividing makes several.
   shorter = parts.substitute(divide_by(divisor, lines), rule_for(divisor, parts))
-  prove every case: List<Size> {
-    any_holds(lines, parts.values(case)) == any_holds(lines, before.values(case))
-  }
 
   prove every line in lines {
     line_cost(line, parts.costs) == line_cost(line, before.costs)

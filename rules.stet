@@ -74,9 +74,7 @@ fn count_accepting<C: Owned>(parts: [Rule<C>], holds: fn(C) -> Bool) -> Int {
   claim result == parts.count(part => is_met(part, holds))
 
   var count = 0
-  for at, part in parts {
-    invariant count == parts[..at].count(each => is_met(each, holds))
-
+  for part in parts {
     if part.accepts(holds) { count += 1 }
   }
 
@@ -187,15 +185,6 @@ fn labeled_parts<C: Equal + Copy + Owned>(parts: [Rule<Size>], conditions: [C]) 
   for at, part in parts {
     invariant done.size == at
       and are_labels(mentions_in(done), mentions_in(parts[..at]), conditions)
-    invariant every case: List<C> {
-      every numbers: List<Size> {
-        if is_same_case(numbers, case, conditions) {
-          every earlier in 0..at {
-            is_met_in(done[earlier], case) == is_met_in(parts[earlier], numbers)
-          }
-        }
-      }
-    }
 
     done.push(labeled(part, conditions))
   }

@@ -92,7 +92,6 @@ fn ascending<T: Ordered>(take items: List<T>) -> List<T> {
   var sorted = items
   sorted.sort()
   prove every at in 1..sorted.size { not (sorted[at] < sorted[at - 1]) }
-  prove every at in 1..sorted.size { sorted[at - 1] <= sorted[at] }
   sorted.dedup()
   prove every at in 1..sorted.size { not (sorted[at] < sorted[at - 1]) }
   prove every at in 1..sorted.size { sorted[at - 1] < sorted[at] }

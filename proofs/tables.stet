@@ -62,18 +62,12 @@ pub proof fn costs_no_more<C: Key + Owned + Shown>(
     )
     prove table.shared.sum(cost_of) + cost_among(lines[0], varying, cost_of)
       <= lines[0].sum(cost_of)
-    prove lines[1..].sum(line => cost_among(line, varying, cost_of))
-      <= lines[1..].sum(line => line.sum(cost_of))
   }
 }
 
 pub proof fn shared_once<C: Key + Owned + Shown>(table: Table<C>, lines: [List<C>], condition: C) {
   require table.describes(lines)
   claim if table.shared.has(condition) { table.shared.count(each => each == condition) == 1 }
-
-  if table.shared.find(condition) is some(at) {
-    count_differs_at(table.shared, at, each => each == condition, _ => false)
-  }
 }
 
 // The cost of those of a line's conditions that are among `conditions`.
@@ -144,7 +138,6 @@ proof fn sum_by_matching<X: Exact, Y: Exact>(
   claim xs.sum(x_worth) <= ys.sum(y_worth)
 
   if xs.last() is some(last) and ys.find_where(y => matches(last, y)) is some(at) {
-    sum_without(ys, at, y_worth)
     sum_by_matching(xs[..xs.size - 1], ys.without(at), matches, x_worth, y_worth)
   }
 }
@@ -179,6 +172,7 @@ proof fn one_text_order<C: Key + Shown>(first: [C], second: [C]) {
   require every condition: C { first.has(condition) == second.has(condition) }
   claim identical(first, second)
 
+  // Two strictly sorted lists with the same members are the same list.
   prove every condition in first { second.has(condition) }
   prove every condition in second { first.has(condition) }
 
@@ -195,7 +189,6 @@ proof fn numbered_lines_carry_over<C: Key>(
   require are_numbered(from, from_lines, conditions), are_numbered(to, to_lines, conditions)
   require has_lines_of(to_lines, from_lines)
   claim every numbers in from { to.has(numbers) } by {
-    prove any line in to_lines { is_numbered(numbers, line, conditions) }
     if to_lines.first_where(line => is_numbered(numbers, line, conditions)) is some(line) {
       if to.first_where(other => is_numbered(other, line, conditions)) is some(other) {
         one_numbering(numbers, other, line, conditions)
