@@ -1,13 +1,14 @@
 // Turns numbered lines into a nested rule, by replacing one divisor after another with a new part
 // that stands for it.
 
+import ./building { cost_at, price_at }
 import ./division { Division }
 import ./divisors { Divisor, divide_by }
 import ./lines {
   Line, all_hold, any_holds, line_cost, lines_cost, mention_count, shortest_first, total_cost,
   without_absorbed,
 }
-import ./rules { Rule, cost_at, is_met_in, price_at }
+import ./rules { Rule, is_met_in }
 import ./search
 
 // The rule that each number in a line stands for, with its cost and its weight in the search. The
@@ -22,7 +23,7 @@ type Parts {
   claim every at, rule in @rules { @costs[at] == cost_at(rule, @prices) }
   claim every cost in @costs { cost >= 0 }
 
-// The parts that are true in a case, which lists the conditions that are.
+// Whether each part is true, in a case that's given as a list of the conditions that are.
 spec fn Parts.values(self, case: [Size]) -> [Bool] { @rules.map(rule => is_met_in(rule, case)) }
 
 // `prices` has the reading cost of each condition that the lines name.
@@ -46,7 +47,7 @@ pub fn nest_lines(lines: [Line], prices: [u32]) -> Rule<Size> {
     line_cost(line, parts.costs) == line.sum(number => price_at(number, prices))
   }
 
-  rules.in_reading_order(nest(lines, parts))
+  building.in_reading_order(nest(lines, parts))
 }
 
 fn nest(given: [Line], given_parts: Parts) -> Rule<Size> {
@@ -150,8 +151,8 @@ fn Parts.written_out(self, lines: [Line]) -> Rule<Size> {
   claim every case: List<Size> { is_met_in(result, case) == any_holds(lines, @values(case)) }
 
   sides = lines.map(line => @line_rule(line))
-  proof rules.costs_add_up(sides, @prices)
-  rules.any_of(sides)
+  proof building.costs_add_up(sides, @prices)
+  building.any_of(sides)
 }
 
 fn Parts.line_rule(self, line: Line) -> Rule<Size> {
@@ -159,8 +160,8 @@ fn Parts.line_rule(self, line: Line) -> Rule<Size> {
   claim every case: List<Size> { is_met_in(result, case) == all_hold(line, @values(case)) }
 
   factors = @rules_of(line)
-  proof rules.costs_add_up(factors, @prices)
-  rules.all_of(factors)
+  proof building.costs_add_up(factors, @prices)
+  building.all_of(factors)
 }
 
 fn Parts.rules_of(self, line: [Size]) -> List<Rule<Size>> {
