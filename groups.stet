@@ -10,7 +10,9 @@ import ./lines { Line, is_absorbed, joined, lines_weight }
 pub fn self_contained(lines: [Line], index: LineIndex) -> List<Group> {
   var groups = List<Group>(), placed = Set<Size>()
   for part, rows in index.rows {
-    if placed.has(part) { continue }
+    // A line that shares nothing is finished. Merging those as they appear would gain nothing, and
+    // would copy one ever larger "or" in each round.
+    if placed.has(part) or lines[rows[0]].all(each => index.rows[each].size == 1) { continue }
     members = interchangeable(part, lines, index)
     placed.add_all(members)
     if members.size < 2 { continue }
