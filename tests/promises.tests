@@ -39,3 +39,22 @@ test "an absorbed line leaves no trace" (seed: u64, extra: List<Char>) {
   lines = crowded_lines(seed)
   expect factor([extra + lines[0]].list() + lines, _ => 1) == factor(lines, _ => 1)
 }
+
+// These have too many conditions to try every case, so it tries those that are nearest to the edge.
+test "a large table accepts each of its lines, and no line with a condition missing" {
+  (condition_count, width) = each((30, 6), (300, 3))
+  var rng = random.new(1), conditions = List.filled_by(condition_count, at => at)
+  lines = List.filled_by(300, _ => {
+    rng.shuffle(edit conditions)
+    conditions[..width].list()
+  })
+
+  rule = factor(lines, _ => 1)
+  expect rule.cost(_ => 1) < 300 * width
+  for line in lines {
+    expect rule.accepts(condition => line.has(condition))
+    for missing in line {
+      expect not rule.accepts(condition => condition != missing and line.has(condition))
+    }
+  }
+}
