@@ -15,3 +15,12 @@
 4. I get the same rule whatever order my lines are in.
 5. A line that only adds conditions to another line leaves no trace in the rule.
 6. Lines that spell out "any two of these four" come back as one at-least group.
+
+## Other rules
+- No lines give the rule "never", which is an empty `any_of`. An empty line gives "always", which is
+  an empty `all_of`. An empty group appears nowhere else.
+- An "and" is never directly inside an "and", nor an "or" inside an "or", and no group has one part.
+- "At least 1 of" is written as an "or", and "at least all of" as an "and".
+- The conditions that every line shares come first. Otherwise a group's shorter parts come first,
+  and ties go by the conditions' text, byte by byte.
+- Conditions that cost nothing are still pulled out, since the number of conditions settles ties.

@@ -1,2 +1,73 @@
 # factoring
-Turns a long list of alternative condition sets into a compact nested rule. SPEC.md describes it.
+Turns a long list of alternative condition sets into a compact nested rule that a person can review.
+It removes absorbed lines, pulls out common factors by algebraic division, and spots at-least groups
+such as "any two of these four".
+
+Add it to your project with `stet add PATH/TO/THIS/FOLDER local/factoring`.
+
+```stet
+import local/factoring
+
+type Proof = adult | passport | license | utility_bill | bank_letter
+
+// All the conditions of at least one line have to hold.
+const lines: List<List<Proof>> = [
+  [:adult, :passport],
+  [:adult, :passport, :license],
+  [:adult, :license, :utility_bill],
+  [:adult, :license, :bank_letter],
+  [:adult, :utility_bill, :bank_letter],
+]
+
+fn main() {
+  rule = factoring.factor(lines, _ => 1)  // Each condition costs 1 to read.
+  Console.print("{rule}")
+}
+```
+
+This prints:
+
+    adult and (passport or at least 2 of (bank_letter, license, utility_bill))
+
+demo/main.stet is a larger program, whose conditions have their own wording and costs.
+
+| Call | What it does |
+|-|-|
+| `factor(lines, cost_of)` | Returns a `Rule`. `cost_of` gives each condition's reading cost, as a `u32`. |
+| `rule.outline()` | The rule as an indented list. Prefer it if a condition's text has "and", "or" or a comma. |
+| `"{rule}"` | The rule on one line. |
+| `rule.accepts(holds)` | Whether the rule accepts the case in which `holds` says which conditions are true. |
+| `rule.cost(cost_of)` | The sum of the conditions' costs, each counted as often as it appears. |
+| `rule.conditions()` | The conditions in reading order, with any repeats. |
+
+To walk a `Rule` yourself, match on `:condition(c)`, `:all_of(parts)`, `:any_of(parts)` and
+`:at_least(needed, parts)`.
+
+A condition can be any type that can be a Map's key and can be printed, such as a variant, a `data`
+record or a `Text`. Conditions are put in order by their text, so `factor` fails with `SameText` if
+two different ones print the same.
+
+The search is greedy, so the rule is short but not always the cheapest possible. A table of 60 lines
+takes about 2 ms, and one of 1,000 lines under a second. Time grows roughly with the square of the
+size: random tables of 5,000 lines took from 1 to 10 seconds, in under 10 MB.
+
+## What's proved
+- The rule accepts exactly the cases that the lines accept.
+- The rule never costs more to read than the lines, as they were passed in.
+- A condition that's in every line appears exactly once, and one that's in no line doesn't appear.
+- The order of the lines doesn't affect the result. Nor does the order inside a line, or repeating a
+  line or a condition.
+- `factor` fails exactly when two different conditions in the lines have the same text.
+- `accepts`, `cost` and `conditions` give the answers that those statements are about.
+
+The proofs are about calls that return. They cover any lines and costs, and are checked for one
+sample type of condition (proved.stet), or for `Int` in the case of the last three calls. They assume
+that a condition's cost and text are the same each time that they're asked for.
+
+## What's only tested
+- That absorbed lines leave no trace, and that common factors and at-least groups are found. The
+  proofs hold whatever the search proposes, so they don't say that the rule is short.
+- That if some rule for the lines names each condition only once, such a rule is returned.
+- That `factor` ends and doesn't panic. Its indexes and sums are checked at run time where they
+  aren't proved.
+- The text of `outline()` and `"{rule}"`.
