@@ -5,6 +5,21 @@ part of tables
 pub proof fn means_the_same<C: Key + Owned + Shown>(table: Table<C>, lines: [List<C>], case: [C]) {
   require table.describes(lines)
   claim table.holds(case) == some_line_holds(lines, case)
+
+  // A line holds exactly when the shared conditions and its numbered ones do.
+  prove every line in lines {
+    every numbers in table.lines {
+      if is_numbered(numbers, line, table.varying) {
+        (every condition in line { case.has(condition) })
+          == ((every condition in table.shared { case.has(condition) })
+            and numbers_hold(numbers, table.varying, case))
+      }
+    }
+  } by {
+    prove every condition in line { is_used(condition, lines) }
+    prove every condition in line { table.shared.has(condition) or table.varying.has(condition) }
+    prove every condition in table.shared { line.has(condition) }
+  }
 }
 
 pub proof fn costs_no_more<C: Key + Owned + Shown>(
