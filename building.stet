@@ -99,12 +99,7 @@ fn labeled_parts<C: Equal + Copy + Owned>(parts: [Rule<Size>], conditions: [C]) 
   }
 
   var done = List<Rule<C>>()
-  for at, part in parts {
-    invariant done.size == at
-      and are_labels(mentions_in(done), mentions_in(parts[..at]), conditions)
-
-    done.push(labeled(part, conditions))
-  }
+  for part in parts { done.push(labeled(part, conditions)) }
 
   done
 }

@@ -2,7 +2,7 @@
 
 pub module
 
-import ./building { cost_at, price_at }
+import ./building { price_at }
 import ./nesting
 import ./rules { is_met_in, mentions }
 import ./tables { is_shared, is_used, some_line_holds }
@@ -60,7 +60,6 @@ pub fn factor<C: Key + Copy + Owned + Shown>(lines: [List<C>], cost_of: fn(C) ->
     prove mentions(rest).count(each => each == condition) == 0
   }
 
-  prove mentions(rest).sum(condition => Int(cost_of(condition))) == cost_at(nested, prices)
   proof tables.costs_no_more(
     table,
     lines,

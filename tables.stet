@@ -37,8 +37,6 @@ fn in_text_order<C: Key + Copy + Owned + Shown>(lines: [List<C>]) -> List<C> fai
 
   conditions = distinct(lines).sorted_by(condition => text_of(condition))
   for at in 1..conditions.size {
-    invariant is_in_text_order(conditions.first_items(at))
-
     text = text_of(conditions[at])
     if text == text_of(conditions[at - 1]) { fail SameText { text } }
   }

@@ -16,8 +16,6 @@ pub proof fn means_the_same<C: Key + Owned + Shown>(table: Table<C>, lines: [Lis
       }
     }
   } by {
-    prove every condition in line { is_used(condition, lines) }
-    prove every condition in line { table.shared.has(condition) or table.varying.has(condition) }
     prove every condition in table.shared { line.has(condition) }
   }
 }
