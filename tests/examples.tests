@@ -80,6 +80,52 @@ test "groups that share a member are both found" {
     == "at least 2 of (a, b, c, d) or at least 2 of (d, e, f, g)"
 }
 
+const pairs = "ab ac ad bc bd cd"
+
+test "an identity check keeps its any two of four when two of them have another use" {
+  lines: List<List<Text>> = [
+    ["bank_letter", "license"],
+    ["bank_letter", "passport"],
+    ["bank_letter", "utility_bill"],
+    ["license", "passport"],
+    ["license", "utility_bill"],
+    ["passport", "utility_bill"],
+    ["license", "in_person", "photo_match", "signed_form"],
+    ["passport", "in_person", "photo_match", "signed_form"],
+  ]
+
+  rule = factor(lines, _ => 1)
+  expect "{rule}"
+    == "at least 2 of (bank_letter, license, passport, utility_bill)"
+      + " or (in_person and photo_match and signed_form and (license or passport))"
+  expect rule.cost(_ => 1) == 9
+  expect factor(lines.reversed(), _ => 1) == rule
+}
+
+test "any two of four stays whole beside a dear condition" {
+  rule = factor(lines_of("{pairs} ax bx"), letter => if letter == 'x' { 5 } else { 1 })
+  expect "{rule}" == "(x and (a or b)) or at least 2 of (a, b, c, d)"
+}
+
+test "any two of four stays whole when two of them have several other uses" {
+  expect factored("{pairs} axy bxy az bz")
+    == "at least 2 of (a, b, c, d) or ((a or b) and (z or (x and y)))"
+}
+
+test "any two of four stays whole under a condition that every line shares" {
+  expect factored("mab mac mad mbc mbd mcd maxyz mbxyz")
+    == "m and (at least 2 of (a, b, c, d) or (x and y and z and (a or b)))"
+}
+
+test "any two of four gives way to a cheaper rule" {
+  expect factored("{pairs} ax bx cx") == "at least 2 of (a, b, c, d or x)"
+}
+
+test "any two of five stays whole when two of them have another use" {
+  expect factored("{pairs} ae be ce de axyz bxyz")
+    == "at least 2 of (a, b, c, d, e) or (x and y and z and (a or b))"
+}
+
 type Check = member | age_over(Int)
 
 test "conditions can be cases of the user's own variant" {
