@@ -14,7 +14,13 @@
 3. A condition that's in every one of my lines appears only once.
 4. I get the same rule whatever order my lines are in.
 5. A line that only adds conditions to another line leaves no trace in the rule.
-6. Lines that spell out "any two of these four" come back as one at-least group.
+6. A lone "any two of these four" is never broken up for a rule that's no easier to read.
+   - It's lone if, once the absorbed lines are dropped and the conditions that every line shares are
+     set aside, what's left has all six pairs of exactly one set of four conditions.
+   - The plain answer is then the shared conditions, and either that group or the rule that's
+     returned for the other remaining lines alone.
+   - The rule never costs more than the plain answer. It breaks up the group only if it's cheaper,
+     or costs the same and names fewer conditions, each counted as often as it appears.
 
 ## Other rules
 - No lines give the rule "never", which is an empty `any_of`. An empty line gives "always", which is
