@@ -80,3 +80,28 @@ fn grown(seed: Line, context: Line, candidates: [Size], known: Set<Line>) -> Lis
 
   members.sorted()
 }
+
+// Finds "any two of these four", if the lines have all six pairs of exactly one set of four parts.
+// Unlike `embedded`, it misses none.
+pub fn lone_two_of_four(lines: [Line]) -> Group? {
+  // For each part, the higher ones that it's paired with.
+  var partners = Map<Size, Set<Size>>()
+  for line in lines {
+    if line is [low, high] { partners.get_or_insert(low, Set()).add(high) }
+  }
+
+  var found: Group? = none
+  for first, seconds in partners {
+    for second in seconds {
+      thirds = seconds.intersection(partners.get(second) else continue)
+      for third in thirds {
+        for fourth in thirds.intersection(partners.get(third) else continue) {
+          if found is not none { return none }
+          found = Group { needed: 2, members: [first, second, third, fourth] }
+        }
+      }
+    }
+  }
+
+  found
+}

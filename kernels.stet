@@ -2,7 +2,7 @@
 // parts in common, once all that they have in common is taken out.
 
 import ./division { divide }
-import ./lines { Line }
+import ./lines { Line, all_hold, any_holds }
 
 // Only the parts that are repeated most heavily start a search in each round, which keeps
 // a round's time proportional to the table's size. The others get their turn in later rounds.
@@ -27,12 +27,20 @@ pub fn find(lines: [Line], weights: [i128]) -> List<List<Line>> {
 
 // The parts that every line has.
 pub fn common_parts(lines: [Line]) -> Line {
+  claim every line in lines {
+    every part in result { line.has(part) }
+  }
+
   var common = copy lines.first() else return []
   for line in lines { common.retain(part => line.has(part)) }
   common
 }
 
 pub fn without_common(lines: [Line]) -> List<Line> {
+  claim every case: List<Bool> {
+    any_holds(lines, case) == (all_hold(common_parts(lines), case) and any_holds(result, case))
+  }
+
   common = Set.of(common_parts(lines))
   lines.map(line => line.filter(part => not common.has(part)))
 }

@@ -4,6 +4,8 @@
 import ./building { cost_at, price_at }
 import ./division { Division }
 import ./divisors { Divisor, divide_by }
+import ./groups
+import ./kernels
 import ./lines {
   Line, all_hold, any_holds, line_cost, lines_cost, mention_count, shortest_first, total_cost,
   without_absorbed,
@@ -47,16 +49,49 @@ pub fn nest_lines(lines: [Line], prices: [u32]) -> Rule<Size> {
     line_cost(line, parts.costs) == line.sum(number => price_at(number, prices))
   }
 
-  building.in_reading_order(nest(lines, parts))
+  nested = nest_table(without_absorbed(lines), parts)
+  prove every case: List<Size> {
+    is_met_in(nested, case) == any_holds(lines, parts.values(case))
+  }
+
+  building.in_reading_order(nested)
 }
 
+// The search is greedy, and can break up a lone "any two of these four" for a saving that turns out
+// to be smaller. So its rule is compared with the plain one: the parts that every line has, and
+// either the group or the rule for the other lines.
+//
+// It takes the same lines as `nest`. Comparing there, for every divisor, would double the work at
+// each level of nesting.
+fn nest_table(lines: [Line], parts: Parts) -> Rule<Size> {
+  claim cost_at(result, parts.prices) <= total_cost(lines, parts.costs)
+  claim every case: List<Size> {
+    is_met_in(result, case) == any_holds(lines, parts.values(case))
+  }
+
+  searched = nest(lines, parts)
+  varying = kernels.without_common(lines)
+  group = groups.lone_two_of_four(varying) else return searched
+
+  Division { quotient, remainder } = divide_by(:group(group), varying)
+  group_rule = rule_for(:group(group), parts)
+  with_group = building.all_of([parts.written_out(quotient), group_rule])
+
+  // allow(may-not-terminate): the remainder has six lines fewer. Going deeper again takes a part
+  // that they all share, so the depth is at most about the square root of the table's size.
+  either = building.any_of([with_group, nest_table(remainder, parts)])
+  plain = building.all_of([parts.line_rule(kernels.common_parts(lines)), either])
+  if parts.rank(searched, group_rule) <= parts.rank(plain, group_rule) { searched } else { plain }
+}
+
+// The lines are in order of size, and none absorbs another.
 fn nest(given: [Line], given_parts: Parts) -> Rule<Size> {
   claim cost_at(result, given_parts.prices) <= total_cost(given, given_parts.costs)
   claim every case: List<Size> {
     is_met_in(result, case) == any_holds(given, given_parts.values(case))
   }
 
-  var lines = without_absorbed(given), parts = copy given_parts
+  var lines = copy given, parts = copy given_parts
   loop {
     invariant parts.prices == given_parts.prices
       and total_cost(lines, parts.costs) <= total_cost(given, given_parts.costs)
@@ -104,7 +139,7 @@ fn rule_for(divisor: Divisor, parts: Parts) -> Rule<Size> {
   claim every case: List<Size> { is_met_in(result, case) == divisor.holds(parts.values(case)) }
 
   match divisor {
-    :plain(lines) => nest(lines, parts)
+    :plain(lines) => nest(without_absorbed(lines), parts)
     :group(group) => :at_least(group.needed, parts.rules_of(group.members))
   }
 }
@@ -140,6 +175,23 @@ fn Parts.add(edit self, take rule: Rule<Size>) -> Size {
   @weights.push(search.weight(cost, conditions.size))
   @rules.push(Frozen.of(rule))
   @rules.size - 1
+}
+
+// Lower is easier to read. Cost comes first, then the number of conditions, and then whether the
+// rule breaks up `group`.
+fn Parts.rank(self, rule: Rule<Size>, group: Rule<Size>) -> (Int, Size, Bool) {
+  claim result.0 == cost_at(rule, @prices)
+
+  conditions = rule.conditions()
+  (conditions.sum(number => Int(@prices[number])), conditions.size, not contains(rule, group))
+}
+
+fn contains(rule: Rule<Size>, wanted: Rule<Size>) -> Bool {
+  rule == wanted or match rule {
+    :condition(_) => false
+    :all_of(parts) | :any_of(parts) | :at_least(_, parts) =>
+      parts.any(part => contains(part, wanted))
+  }
 }
 
 fn Parts.has_all(self, lines: [Line]) -> Bool {

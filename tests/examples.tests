@@ -121,6 +121,17 @@ test "any two of four gives way to a cheaper rule" {
   expect factored("{pairs} ax bx cx") == "at least 2 of (a, b, c, d or x)"
 }
 
+test "any two of four stays whole when it's among the other lines of another group" {
+  expect factored("ef eg eh fg fh gh mab mac mad mbc mbd mcd maxyz mbxyz")
+    == "at least 2 of (e, f, g, h)"
+      + " or (m and (at least 2 of (a, b, c, d) or (x and y and z and (a or b))))"
+}
+
+test "a rule that has the group whole isn't traded for a plain answer that only ties with it" {
+  expect factored("{pairs} axyw axyz bxyz cxyz dxyz")
+    == "at least 2 of (a, b, c, d) or (x and y and ((a and w) or (z and (a or b or c or d))))"
+}
+
 test "any two of five stays whole when two of them have another use" {
   expect factored("{pairs} ae be ce de axyz bxyz")
     == "at least 2 of (a, b, c, d, e) or (x and y and z and (a or b))"
