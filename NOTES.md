@@ -4,7 +4,8 @@
 - **Do "and", "or" and "at least" cost anything to read?** SPEC.md gives costs only to conditions,
   so they're free. A rule costs the sum of its conditions, each counted as often as it appears.
 - **Is the nested rule meant to be the cheapest possible?** SPEC.md asks only that it's never dearer
-  than the lines, and finding the cheapest is NP-hard. So the search is greedy.
+  than the lines, and finding the cheapest is NP-hard. So the search is greedy, and only rule 6
+  promises more.
 - **Can conditions depend on each other?** Each is taken as an independent yes or no. The package
   doesn't know that "over 65" implies "over 18", or that "not a member" is the opposite of "member".
 

@@ -51,6 +51,22 @@ The search is greedy, so the rule is short but not always the cheapest possible.
 takes about 2 ms, and one of 1,000 lines under a second. Time grows roughly with the square of the
 size: random tables of 5,000 lines took from 1 to 10 seconds, in under 10 MB.
 
+## When a group stays whole
+A lone "any two of these four" is never broken up for a rule that's no easier to read. Drop the
+absorbed lines, and set aside the conditions that every line shares. The group is lone if what's left
+has all six pairs of exactly one set of four conditions. The plain answer is then the shared
+conditions, and either that group or the rule returned for the other remaining lines alone.
+
+The result never costs more than the plain answer. It breaks up the group only if it's cheaper, or
+costs the same and names fewer conditions. For example, if a, b and c each also qualify together with
+x, you get `at least 2 of (a, b, c, d or x)`.
+
+Larger groups, tables with several groups, and a group whose lines need a condition that other lines
+don't, have no such guarantee. The search looks for them, but may break one up for a dearer rule.
+
+A table with a lone group takes about twice as long, since the other lines are also factored alone.
+If those have a lone group in their turn, each such level adds another search.
+
 ## What's proved
 - The rule accepts exactly the cases that the lines accept.
 - The rule never costs more to read than the lines, as they were passed in.
@@ -67,6 +83,7 @@ that a condition's cost and text are the same each time that they're asked for.
 ## What's only tested
 - That absorbed lines leave no trace, and that common factors and at-least groups are found. The
   proofs hold whatever the search proposes, so they don't say that the rule is short.
+- That a lone "any two of these four" is held to its plain answer, as described above.
 - That if some rule for the lines names each condition only once, such a rule is returned.
 - That `factor` ends and doesn't panic. Its indexes and sums are checked at run time where they
   aren't proved.
