@@ -53,13 +53,13 @@ size: random tables of 5,000 lines took from 1 to 10 seconds, in under 10 MB.
 
 ## When a group stays whole
 A lone "any two of these four" is never broken up for a rule that's no easier to read. Drop the
-absorbed lines, and set aside the conditions that every line shares. The group is lone if what's left
-has all six pairs of exactly one set of four conditions. The plain answer is then the shared
+absorbed lines, and set aside the conditions that every line shares. The group is lone if what's
+left has all six pairs of exactly one set of four conditions. The plain answer is then the shared
 conditions, and either that group or the rule returned for the other remaining lines alone.
 
 The result never costs more than the plain answer. It breaks up the group only if it's cheaper, or
-costs the same and names fewer conditions. For example, if a, b and c each also qualify together with
-x, you get `at least 2 of (a, b, c, d or x)`.
+costs the same and names fewer conditions. For example, if a, b and c each also qualify together
+with x, you get `at least 2 of (a, b, c, d or x)`.
 
 Larger groups, tables with several groups, and a group whose lines need a condition that other lines
 don't, have no such guarantee. The search looks for them, but may break one up for a dearer rule.

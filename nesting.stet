@@ -93,6 +93,7 @@ fn nest(given: [Line], given_parts: Parts) -> Rule<Size> {
 
   var lines = copy given, parts = copy given_parts
   loop {
+    // No round raises the cost of the lines, or changes what they accept.
     invariant parts.prices == given_parts.prices
       and total_cost(lines, parts.costs) <= total_cost(given, given_parts.costs)
     invariant every case: List<Size> {
