@@ -7,13 +7,14 @@ import ./lines { Line, is_absorbed, joined, lines_weight }
 // Finds the groups whose members appear nowhere else, so that each can be treated as one part.
 // That includes plain "or"s, which need one member, and "and"s, which need them all. No two of the
 // groups overlap.
-pub fn self_contained(lines: [Line], index: LineIndex) -> List<Group> {
+pub fn self_contained(index: LineIndex) -> List<Group> {
+  lines = index.lines
   var groups = List<Group>(), placed = Set<Size>()
   for part, rows in index.rows {
     // A line that shares nothing is finished. Merging those as they appear would gain nothing, and
     // would copy one ever larger "or" in each round.
     if placed.has(part) or lines[rows[0]].all(each => index.rows[each].size == 1) { continue }
-    members = interchangeable(part, lines, index)
+    members = interchangeable(part, index)
     placed.add_all(members)
     if members.size < 2 { continue }
 
@@ -27,7 +28,8 @@ pub fn self_contained(lines: [Line], index: LineIndex) -> List<Group> {
 }
 
 // The parts that could trade places with `part` throughout, and leave the same lines.
-fn interchangeable(part: Size, lines: [Line], index: LineIndex) -> Set<Size> {
+fn interchangeable(part: Size, index: LineIndex) -> Set<Size> {
+  lines = index.lines
   rows = index.rows[part]
 
   // Whatever line `part` is in, such a part is either in it too or can stand in for `part` there.
@@ -40,13 +42,13 @@ fn interchangeable(part: Size, lines: [Line], index: LineIndex) -> Set<Size> {
 
 // Finds at-least groups whose members may appear in other lines too, beginning with the one whose
 // lines weigh the most. They may overlap.
-pub fn embedded(lines: [Line], index: LineIndex, weights: [i128]) -> List<Group> {
-  known = Set.of(lines)
+pub fn embedded(index: LineIndex, weights: [i128]) -> List<Group> {
+  known = Set.of(index.lines)
   var covered_weights = Map<Group, i128>(), covered = Set<Line>()
-  for row, line in lines {
+  for row, line in index.lines {
     if covered.has(line) { continue }
 
-    swaps = index.swaps(row, line)
+    swaps = index.swaps(row)
     for seed in Set.of(swaps.values().filter(parts => parts.size > 1)) {
       context = line.filter(part => not seed.has(part))
       candidates = swaps.filter((_, parts) => parts.any(part => seed.has(part))).keys()

@@ -1,4 +1,4 @@
-fn self_contained_in(lines: [Line]) -> List<Group> { self_contained(lines, LineIndex.new(lines)) }
+fn self_contained_in(lines: [Line]) -> List<Group> { self_contained(LineIndex.new(lines)) }
 
 test "an and, an or and an at-least group are each found" {
   expect self_contained_in([[0, 1, 8], [2, 3], [2, 4], [5, 6], [5, 7], [6, 7], [8, 9]]) == [

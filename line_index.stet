@@ -1,29 +1,30 @@
 // An index for asking which lines are one swap away from another, without building those lines.
 //
-// It compares fingerprints, so an answer could be wrong once in a great while. That could only
-// cost the search a good divisor.
+// Fingerprints only narrow the search, and each match is checked against the lines. Different lines
+// can have the same fingerprint, and a group that's made up from such a match can have far more
+// combinations than there's memory for.
 
 import ./lines { Line }
 
 pub type LineIndex {
+  pub readonly lines: [Line],
   // The positions of the lines that have each part. The parts are in order of first appearance.
   pub readonly rows: Map<Size, List<Size>> = Map(),
   fingerprints: List<u64> = [],
-  // For the fingerprint of a line with one part left out, the parts that make it a line again.
-  completions: Map<u64, List<Size>> = Map(),
-  present: Set<u64> = Set(),
+  // For the fingerprint of a line with one part left out, the row of each such line and that part.
+  completions: Map<u64, List<(Size, Size)>> = Map(),
+  rows_by_fingerprint: Map<u64, List<Size>> = Map(),
 }
 
 pub fn LineIndex.new(lines: [Line]) -> LineIndex {
-  var index = LineIndex {}
+  var index = LineIndex { lines }
   for row, line in lines {
-    var fingerprint: u64 = 0
-    for part in line { fingerprint ^= scrambled(part) }
+    fingerprint = fingerprint_of(line)
     index.fingerprints.push(fingerprint)
-    index.present.add(fingerprint)
+    index.rows_by_fingerprint.get_or_insert(fingerprint, []).push(row)
     for part in line {
       index.rows.get_or_insert(part, []).push(row)
-      index.completions.get_or_insert(fingerprint ^ scrambled(part), []).push(part)
+      index.completions.get_or_insert(fingerprint ^ scrambled(part), []).push((row, part))
     }
   }
 
@@ -32,16 +33,21 @@ pub fn LineIndex.new(lines: [Line]) -> LineIndex {
 
 // The parts that can take the place of `part` in the line at `row` to make a line. That includes
 // `part` itself.
-pub fn LineIndex.stand_ins(self, row: Size, part: Size) -> [Size] {
-  @completions[@fingerprints[row] ^ scrambled(part)]
+pub fn LineIndex.stand_ins(self, row: Size, part: Size) -> List<Size> {
+  @completions[@fingerprints[row] ^ scrambled(part)].filter_map(((other_row, other)) => {
+    if is_swapped(@lines[row], part, @lines[other_row], other) { other } else { none }
+  })
 }
 
-// For each part that's not in `line`, which is at `row`, the parts there that it can stand in for.
-pub fn LineIndex.swaps(self, row: Size, line: Line) -> Map<Size, List<Size>> {
+// For each part that's not in the line at `row`, the parts there that it can stand in for.
+pub fn LineIndex.swaps(self, row: Size) -> Map<Size, List<Size>> {
   var swaps = Map<Size, List<Size>>()
+  line = @lines[row]
   for part in line {
-    for other in @stand_ins(row, part) {
-      if other != part { swaps.get_or_insert(other, []).push(part) }
+    for (other_row, other) in @completions[@fingerprints[row] ^ scrambled(part)] {
+      if other != part and is_swapped(line, part, @lines[other_row], other) {
+        swaps.get_or_insert(other, []).push(part)
+      }
     }
   }
 
@@ -50,7 +56,32 @@ pub fn LineIndex.swaps(self, row: Size, line: Line) -> Map<Size, List<Size>> {
 
 // Whether the line at `row` is another of the lines once `part` is swapped for `other`.
 pub fn LineIndex.can_swap(self, row: Size, part: Size, other: Size) -> Bool {
-  @present.has(@fingerprints[row] ^ scrambled(part) ^ scrambled(other))
+  if other == part { return true }
+
+  fingerprint = @fingerprints[row] ^ scrambled(part) ^ scrambled(other)
+  matches = @rows_by_fingerprint.get(fingerprint) else return false
+  matches.any(other_row => is_swapped(@lines[row], part, @lines[other_row], other))
+}
+
+// Whether `swapped` is `line`, with `other` in place of its `part`.
+fn is_swapped(line: Line, part: Size, swapped: Line, other: Size) -> Bool {
+  if line.size != swapped.size { return false }
+
+  var at: Size = 0
+  for wanted in line {
+    if wanted == part { continue }
+    if swapped.get(at) == other { at += 1 }
+    if swapped.get(at) != wanted { return false }
+    at += 1
+  }
+
+  at == swapped.size or swapped[at] == other
+}
+
+fn fingerprint_of(line: [Size]) -> u64 {
+  var fingerprint: u64 = 0
+  for part in line { fingerprint ^= scrambled(part) }
+  fingerprint
 }
 
 // SplitMix64's mixing function. It's offset so that part 0 doesn't map to 0.

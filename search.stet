@@ -21,10 +21,10 @@ pub fn next_divisors(lines: [Line], weights: [i128]) -> List<Divisor> {
   if index.rows.all((_, rows) => rows.size == 1) { return [] }
   if not kernels.common_parts(lines).is_empty() { return [:plain(kernels.without_common(lines))] }
 
-  self_contained = groups.self_contained(lines, index)
+  self_contained = groups.self_contained(index)
   if not self_contained.is_empty() { return self_contained.map(divisor_for) }
 
-  candidates = groups.embedded(lines, index, weights).first_items(groups_per_round).map(divisor_for)
+  candidates = groups.embedded(index, weights).first_items(groups_per_round).map(divisor_for)
     + kernels.find(lines, weights).map(kernel => Divisor.plain(kernel))
   scored = candidates.filter_map(divisor => (try weight_after(lines, divisor, weights), divisor))
   (_, best) = scored.min_by(((weight_left, _)) => weight_left) else return []
