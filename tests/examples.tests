@@ -153,4 +153,7 @@ Minimum is Shown {
 test "conditions that a reviewer couldn't tell apart are refused" {
   line = [Minimum { field: "income", value: 10 }, Minimum { field: "income", value: 20 }].list()
   expect factor([line], _ => 1) fails SameText { text: "enough income" }
+
+  // That's so even if one of them is only in an absorbed line.
+  expect factor([line[..1].list(), line], _ => 1) fails SameText { text: "enough income" }
 }
