@@ -29,5 +29,6 @@
 - An "and" is never directly inside an "and", nor an "or" inside an "or", and no group has one part.
 - "At least 1 of" is written as an "or", and "at least all of" as an "and".
 - The conditions that every line shares come first. Otherwise a group's shorter parts come first,
-  and ties go by the conditions' text, byte by byte.
+  which are those that name fewer conditions, whatever they cost. Ties go by the conditions' text,
+  byte by byte, one condition after another.
 - Conditions that cost nothing are still pulled out, since the number of conditions settles ties.
