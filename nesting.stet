@@ -28,7 +28,7 @@ type Parts {
 // Whether each part is true, in a case that's given as a list of the conditions that are.
 spec fn Parts.values(self, case: [Size]) -> [Bool] { @rules.map(rule => is_met_in(rule, case)) }
 
-// `prices` has the reading cost of each condition that the lines name.
+// `prices` has the reading cost of each condition that the lines name. No line absorbs another.
 pub fn nest_lines(lines: [Line], prices: [u32]) -> Rule<Size> {
   claim cost_at(result, prices) <= lines.sum(line => line.sum(number => price_at(number, prices)))
   claim every case: List<Size> {
@@ -49,7 +49,7 @@ pub fn nest_lines(lines: [Line], prices: [u32]) -> Rule<Size> {
     line_cost(line, parts.costs) == line.sum(number => price_at(number, prices))
   }
 
-  nested = nest_table(without_absorbed(lines), parts)
+  nested = nest_table(shortest_first(lines), parts)
   prove every case: List<Size> {
     is_met_in(nested, case) == any_holds(lines, parts.values(case))
   }

@@ -1,8 +1,9 @@
-// Puts the user's lines in a standard form, which doesn't depend on the order that they came in.
+// Puts the user's lines in a standard form, which doesn't depend on the order that they came in,
+// or on any that are absorbed.
 
 part proofs/tables
 
-import ./lines { Line }
+import ./lines { Line, without_absorbed }
 
 // Two different conditions are shown as this text. A reviewer couldn't tell them apart, and only
 // the order of the lines could decide which comes first.
@@ -13,7 +14,8 @@ pub SameText is Shown {
 }
 
 // The conditions that every line has are in `shared`. Each of `lines` has the rest of a line's
-// conditions, as positions in `varying`.
+// conditions, as positions in `varying`. Absorbed lines are left out, and so are the conditions
+// that only they have.
 pub data Table<C: Owned> { shared: List<C>, varying: List<C>, lines: List<Line> }
 
 pub fn table_of<C: Key + Copy + Owned + Shown>(lines: [List<C>]) -> Table<C> fails SameText {
@@ -22,8 +24,27 @@ pub fn table_of<C: Key + Copy + Owned + Shown>(lines: [List<C>]) -> Table<C> fai
 
   conditions = in_text_order(lines)
   shared = conditions.filter(condition => lines.all(line => line.has(condition)))
-  varying = conditions.filter(condition => not lines.all(line => line.has(condition)))
-  Table { shared, varying, lines: numbered(lines, varying) }
+  others = conditions.filter(condition => not lines.all(line => line.has(condition)))
+
+  // The lines that are kept get numbered afresh, so that the search can't tell what was dropped.
+  kept = drop_absorbed(lines, others)
+  used = Set.of(kept.flatten())
+  varying = others.filter(condition => used.has(condition))
+  Table { shared, varying, lines: numbered(kept, varying) }
+}
+
+// `conditions` has those that the lines don't all share.
+fn drop_absorbed<C: Key + Copy + Owned>(lines: [List<C>], conditions: [C]) -> List<List<C>> {
+  positions = positions_of(conditions)
+  numbers = lines.map(line => numbered_line(line, positions, conditions))
+  kept_numbers = Set.of(without_absorbed(numbers))
+
+  var kept = List<List<C>>()
+  for at, line in lines {
+    if kept_numbers.has(numbers[at]) { kept.push(line) }
+  }
+
+  kept
 }
 
 // Lists each condition once. They're ordered by their text, since a variant has no `<`.

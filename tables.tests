@@ -3,6 +3,11 @@ test "shared conditions are set aside, and the others are numbered by their text
   expect table == Table<Text> { shared: ["m"], varying: ["a", "b", "z"], lines: [[0, 2], [1]] }
 }
 
+test "an absorbed line is left out, and the conditions that only it has get no number" {
+  table = table_of<Text>([["m", "c", "a"], ["m", "d"], ["m", "c"], ["d", "b", "m", "c"]])
+  expect table == Table<Text> { shared: ["m"], varying: ["c", "d"], lines: [[0], [1]] }
+}
+
 data Limit { field: Text, value: Int }
 
 Limit is Shown {
