@@ -3,6 +3,7 @@
 pub module
 
 import ./building { price_at }
+import ./lines { only_adds_to }
 import ./nesting
 import ./rules { is_met_in, mentions }
 import ./tables { is_shared, is_used, some_line_holds }
@@ -39,7 +40,17 @@ pub fn factor<C: Key + Copy + Owned + Shown>(lines: [List<C>], cost_of: fn(C) ->
     }
   }
 
-  table = tables.table_of(lines)
+  // A condition that only absorbed lines have doesn't appear.
+  claim if succeeds {
+    every condition in mentions(result) {
+      any line in lines { line.has(condition) and not only_adds_to(line, lines) }
+    }
+  }
+
+  kept = tables.drop_absorbed(lines)
+  proof tables.what_absorption_keeps(kept, lines)
+  proof tables.dropping_lines_costs_no_more(kept, lines, condition => Int(cost_of(condition)))
+  table = tables.table_of(kept)
   prices = table.varying.map(cost_of)
   nested = nesting.nest_lines(table.lines, prices)
   rest = building.labeled(nested, table.varying)
@@ -47,7 +58,7 @@ pub fn factor<C: Key + Copy + Owned + Shown>(lines: [List<C>], cost_of: fn(C) ->
 
   prove every case: List<C> { is_met_in(rule, case) == some_line_holds(lines, case) } by {
     building.same_case_exists(case, table.varying)
-    tables.means_the_same(table, lines, case)
+    tables.means_the_same(table, kept, case)
     prove is_met_in(rest, case)
       == any line in table.lines { tables.numbers_hold(line, table.varying, case) }
   }
@@ -56,13 +67,13 @@ pub fn factor<C: Key + Copy + Owned + Shown>(lines: [List<C>], cost_of: fn(C) ->
   prove every condition in table.shared {
     mentions(rule).count(each => each == condition) == 1
   } by {
-    tables.shared_once(table, lines, condition)
+    tables.shared_once(table, kept, condition)
     prove mentions(rest).count(each => each == condition) == 0
   }
 
   proof tables.costs_no_more(
     table,
-    lines,
+    kept,
     condition => Int(cost_of(condition)),
     number => price_at(number, prices),
   )

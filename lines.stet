@@ -1,5 +1,7 @@
 // Lines over numbered conditions, and absorption.
 
+part proofs/lines
+
 // The numbers of the parts that must all hold, in ascending order and without repeats. A part is a
 // condition, or a piece of the rule that has already been nested.
 pub type Line = List<Size>
@@ -23,14 +25,48 @@ pub spec fn total_cost(lines: [Line], costs: [Int]) -> Int {
   lines.sum(line => line_cost(line, costs))
 }
 
+pub spec fn is_ascending<T: Ordered>(items: [T]) -> Bool {
+  every later in 0..items.size {
+    every earlier in 0..later { items[earlier] < items[later] }
+  }
+}
+
+pub spec fn is_shortest_first(lines: [Line]) -> Bool {
+  every later in 0..lines.size {
+    every earlier in 0..later { lines[earlier].size <= lines[later].size }
+  }
+}
+
+// The next three are about the user's lines as well as numbered ones.
+
+pub spec fn asks_for_all<C: Equal>(line: [C], other: [C]) -> Bool {
+  every condition in other { line.has(condition) }
+}
+
+// `line` is one of the lines with more conditions added.
+pub spec fn only_adds_to<C: Equal>(line: [C], lines: [List<C>]) -> Bool {
+  any other in lines { asks_for_all(line, other) and not asks_for_all(other, line) }
+}
+
+// Each of `lines` is one of `bases`, with or without more conditions.
+pub spec fn all_build_on<C: Equal>(lines: [List<C>], bases: [List<C>]) -> Bool {
+  every line in lines {
+    any base in bases { asks_for_all(line, base) }
+  }
+}
+
 // Whether `line` asks for everything that `other` does.
 pub fn includes(line: [Size], other: [Size]) -> Bool {
-  claim if result {
-    every part in other { line.has(part) }
-  }
+  claim if result { asks_for_all(line, other) }
+  claim if is_ascending(line) and is_ascending(other) and asks_for_all(line, other) { result }
 
   var at: Size = 0
-  for wanted in other {
+  for done, wanted in other {
+    invariant at <= line.size and asks_for_all(line, other[..done])
+    invariant if is_ascending(other) and done < other.size {
+      every part in line[..at] { part < other[done] }
+    }
+
     while at < line.size and line[at] < wanted { at += 1 }
     if at == line.size or line[at] != wanted { return false }
   }
@@ -56,6 +92,23 @@ pub fn is_absorbed(line: Line, known: Set<Line>) -> Bool {
     }
   }
 
+  claim if result {
+    any other in known { asks_for_all(line, other) }
+  }
+
+  claim if is_ascending(line)
+      and (every other in known { is_ascending(other) })
+      and is_shortest_first(known.keys())
+      and not result {
+    every other in known { not asks_for_all(line, other) }
+  } by {
+    prove every other in known {
+      if asks_for_all(line, other) { other == line or other.size < line.size }
+    } by {
+      included_is_shorter(line, other)
+    }
+  }
+
   if known.has(line) { return true }
   for other in known {
     if other.size >= line.size { break }
@@ -68,6 +121,7 @@ pub fn is_absorbed(line: Line, known: Set<Line>) -> Bool {
 pub fn shortest_first(lines: [Line]) -> List<Line> {
   claim every costs: List<Int> { total_cost(result, costs) == total_cost(lines, costs) }
   claim every case: List<Bool> { any_holds(result, case) == any_holds(lines, case) }
+  claim is_permutation(result, lines) and is_shortest_first(result)
 
   lines.sorted_by(line => line.size)
 }
@@ -79,6 +133,13 @@ pub fn without_absorbed(lines: [Line]) -> List<Line> {
   }
 
   claim every case: List<Bool> { any_holds(result, case) == any_holds(lines, case) }
+  claim every line in result { lines.has(line) }
+  claim all_build_on(lines, result)
+
+  spec are_standard = every line in lines { is_ascending(line) }
+  claim if are_standard {
+    every line in lines { result.has(line) == not only_adds_to(line, lines) }
+  }
 
   var kept = List<Line>(), known = Set<Line>()
   by_size = shortest_first(lines)
@@ -89,12 +150,38 @@ pub fn without_absorbed(lines: [Line]) -> List<Line> {
       }
     }
 
-    invariant every other in known { kept.has(other) }
+    invariant known.keys() == kept and is_shortest_first(kept)
+    invariant every other in kept { by_size[..at].has(other) }
+    invariant all_build_on(by_size[..at], kept)
+    invariant if are_standard {
+      every other in kept { not only_adds_to(other, lines) }
+    }
+
     invariant every case: List<Bool> { any_holds(kept, case) == any_holds(by_size[..at], case) }
 
     if is_absorbed(line, known) { continue }
+
+    // A line that this one adds to is shorter, so it came earlier and builds on one that was kept.
+    prove every other in lines {
+      if are_standard and asks_for_all(line, other) { asks_for_all(other, line) }
+    } by {
+      included_is_shorter(line, other)
+      prove other == line or by_size[..at].has(other)
+      prove every base in kept { not asks_for_all(line, base) }
+      prove every base in kept { not asks_for_all(other, base) }
+    }
+
     known.add(line)
     kept.push(line)
+  }
+
+  prove every line in lines {
+    every base in kept {
+      if are_standard and asks_for_all(line, base) and asks_for_all(base, line) { base == line }
+    }
+  } by {
+    included_is_shorter(line, base)
+    included_is_shorter(base, line)
   }
 
   kept

@@ -1,9 +1,9 @@
 // Puts the user's lines in a standard form, which doesn't depend on the order that they came in,
 // or on any that are absorbed.
 
-part proofs/tables
+part proofs/absorption, proofs/tables
 
-import ./lines { Line, without_absorbed }
+import ./lines { Line, all_build_on, asks_for_all, is_ascending, only_adds_to, without_absorbed }
 
 // Two different conditions are shown as this text. A reviewer couldn't tell them apart, and only
 // the order of the lines could decide which comes first.
@@ -14,9 +14,35 @@ pub SameText is Shown {
 }
 
 // The conditions that every line has are in `shared`. Each of `lines` has the rest of a line's
-// conditions, as positions in `varying`. Absorbed lines are left out, and so are the conditions
-// that only they have.
+// conditions, as positions in `varying`.
 pub data Table<C: Owned> { shared: List<C>, varying: List<C>, lines: List<Line> }
+
+// Drops the lines that only add conditions to another. The table is made from what's left, so that
+// the search can't tell what was dropped, even by a gap in the numbers.
+pub fn drop_absorbed<C: Key + Copy + Owned + Shown>(lines: [List<C>]) -> List<List<C>>
+    fails SameText {
+  claim if succeeds { are_unabsorbed(result, lines) }
+  claim if succeeds {
+    identical(result, lines.filter(line => not only_adds_to(line, lines)))
+  }
+
+  claim fails == has_same_text(lines)
+
+  varying = in_text_order(lines).filter(condition => not lines.all(line => line.has(condition)))
+  positions = positions_of(varying)
+  numbers = lines.map(line => numbered_line(line, positions, varying))
+  kept_numbers = Set.of(without_absorbed(numbers))
+  proof numbering_keeps_absorption(numbers, lines, varying)
+
+  var kept = List<List<C>>()
+  for at, line in lines {
+    invariant identical(kept, lines[..at].filter(each => not only_adds_to(each, lines)))
+
+    if kept_numbers.has(numbers[at]) { kept.push(line) }
+  }
+
+  kept
+}
 
 pub fn table_of<C: Key + Copy + Owned + Shown>(lines: [List<C>]) -> Table<C> fails SameText {
   claim if succeeds { result.describes(lines) }
@@ -24,27 +50,8 @@ pub fn table_of<C: Key + Copy + Owned + Shown>(lines: [List<C>]) -> Table<C> fai
 
   conditions = in_text_order(lines)
   shared = conditions.filter(condition => lines.all(line => line.has(condition)))
-  others = conditions.filter(condition => not lines.all(line => line.has(condition)))
-
-  // The lines that are kept get numbered afresh, so that the search can't tell what was dropped.
-  kept = drop_absorbed(lines, others)
-  used = Set.of(kept.flatten())
-  varying = others.filter(condition => used.has(condition))
-  Table { shared, varying, lines: numbered(kept, varying) }
-}
-
-// `conditions` has those that the lines don't all share.
-fn drop_absorbed<C: Key + Copy + Owned>(lines: [List<C>], conditions: [C]) -> List<List<C>> {
-  positions = positions_of(conditions)
-  numbers = lines.map(line => numbered_line(line, positions, conditions))
-  kept_numbers = Set.of(without_absorbed(numbers))
-
-  var kept = List<List<C>>()
-  for at, line in lines {
-    if kept_numbers.has(numbers[at]) { kept.push(line) }
-  }
-
-  kept
+  varying = conditions.filter(condition => not lines.all(line => line.has(condition)))
+  Table { shared, varying, lines: numbered(lines, varying) }
 }
 
 // Lists each condition once. They're ordered by their text, since a variant has no `<`.
@@ -132,6 +139,12 @@ pub spec fn Table.describes<C: Key + Owned + Shown>(self, lines: [List<C>]) -> B
     and are_numbered(@lines, lines, @varying)
 }
 
+// `kept` has just those of the lines that don't only add conditions to another.
+pub spec fn are_unabsorbed<C: Equal>(kept: [List<C>], lines: [List<C>]) -> Bool {
+  (every line in kept { lines.has(line) and not only_adds_to(line, lines) })
+    and every line in lines { only_adds_to(line, lines) or kept.has(line) }
+}
+
 pub spec fn is_used<C: Equal>(condition: C, lines: [List<C>]) -> Bool {
   any line in lines { line.has(condition) }
 }
@@ -154,12 +167,6 @@ pub spec fn has_same_text<C: Key + Shown>(lines: [List<C>]) -> Bool {
 spec fn is_in_text_order<C: Shown>(conditions: [C]) -> Bool {
   every later in 0..conditions.size {
     every earlier in 0..later { text_of(conditions[earlier]) < text_of(conditions[later]) }
-  }
-}
-
-spec fn is_ascending<T: Ordered>(items: [T]) -> Bool {
-  every later in 0..items.size {
-    every earlier in 0..later { items[earlier] < items[later] }
   }
 }
 

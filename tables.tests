@@ -4,7 +4,8 @@ test "shared conditions are set aside, and the others are numbered by their text
 }
 
 test "an absorbed line is left out, and the conditions that only it has get no number" {
-  table = table_of<Text>([["m", "c", "a"], ["m", "d"], ["m", "c"], ["d", "b", "m", "c"]])
+  table =
+    table_of(drop_absorbed<Text>([["m", "c", "a"], ["m", "d"], ["m", "c"], ["d", "b", "m", "c"]]))
   expect table == Table<Text> { shared: ["m"], varying: ["c", "d"], lines: [[0], [1]] }
 }
 
