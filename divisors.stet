@@ -1,7 +1,7 @@
 // What the search can propose to divide by.
 
 import ./division { Division }
-import ./lines { Line, any_holds, is_true, with_absorbed }
+import ./lines { Line, any_holds, is_true, mention_count, total_size, with_absorbed }
 
 // Plain lines get nested in their turn, and a group is written as it is.
 pub type Divisor = plain(List<Line>) | group(Group)
@@ -15,6 +15,17 @@ pub spec fn Divisor.holds(self, case: [Bool]) -> Bool {
     :plain(lines) => any_holds(lines, case)
     :group(group) => group.members.count(member => is_true(member, case)) >= group.needed
   }
+}
+
+// How many parts there are to nest in a divisor. A group has none, since it's written as it is.
+pub fn Divisor.size_to_nest(self) -> Int {
+  claim result == size_of(self)
+
+  if self is :plain(lines) { mention_count(lines) } else { 0 }
+}
+
+pub spec fn size_of(divisor: Divisor) -> Int {
+  if divisor is :plain(lines) { total_size(lines) } else { 0 }
 }
 
 // The lines have to be in order of size.

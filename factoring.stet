@@ -15,6 +15,8 @@ pub type SameText = tables.SameText
 // `cost_of` says how much each condition costs to read, and is called once for each at most.
 pub fn factor<C: Key + Copy + Owned + Shown>(lines: [List<C>], cost_of: fn(C) -> u32) -> Rule<C>
     fails SameText {
+  claim terminates
+
   // It refuses only conditions that a reviewer couldn't tell apart.
   claim fails == tables.has_same_text(lines)
 

@@ -2,7 +2,7 @@
 // parts in common, once all that they have in common is taken out.
 
 import ./division { divide }
-import ./lines { Line, all_hold, any_holds }
+import ./lines { Line, all_hold, any_holds, appears_in, total_size }
 
 // Only the parts that are repeated most heavily start a search in each round, which keeps
 // a round's time proportional to the table's size. The others get their turn in later rounds.
@@ -13,6 +13,8 @@ pub fn find(lines: [Line], weights: [i128]) -> List<List<Line>> {
   for start in repeated_parts(lines, weights).first_items(starts_per_round) {
     var kernel = kernel_of(lines, start)
     while found.add(kernel) {
+      decreases total_size(kernel)
+
       // In (a + b)(c + d + e), the kernel c + d leads to a + b, which divides all of it.
       quotient = divide(lines, kernel).quotient
       if quotient.size > 1 { found.add(without_common(quotient)) }
@@ -31,6 +33,10 @@ pub fn common_parts(lines: [Line]) -> Line {
     every part in result { line.has(part) }
   }
 
+  claim every part: Size {
+    if lines.size > 0 and every line in lines { line.has(part) } { result.has(part) }
+  }
+
   var common = copy lines.first() else return []
   for line in lines { common.retain(part => line.has(part)) }
   common
@@ -41,16 +47,32 @@ pub fn without_common(lines: [Line]) -> List<Line> {
     any_holds(lines, case) == (all_hold(common_parts(lines), case) and any_holds(result, case))
   }
 
+  claim if common_parts(lines).size > 0 and lines.size > 0 {
+    total_size(result) < total_size(lines)
+  }
+
   common = Set.of(common_parts(lines))
-  lines.map(line => line.filter(part => not common.has(part)))
+  rest = lines.map(line => line.filter(part => not common.has(part)))
+  prove if common_parts(lines).size > 0 {
+    every at, line in lines { rest[at].size < line.size }
+  } by {
+    prove common.has(common_parts(lines)[0])
+      and every line in lines { line.has(common_parts(lines)[0]) }
+  }
+
+  rest
 }
 
 fn kernel_of(lines: [Line], part: Size) -> List<Line> {
+  claim if appears_in(part, lines) { total_size(result) < total_size(lines) }
+
   without_common(lines.filter(line => line.has(part)))
 }
 
 // The parts that are in several lines, beginning with those whose repeats weigh the most.
 fn repeated_parts(lines: [Line], weights: [i128]) -> List<Size> {
+  claim every part in result { appears_in(part, lines) }
+
   var counts = Map<Size, Int>()
   for line in lines {
     for part in line { counts.increment(part) }

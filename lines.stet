@@ -25,6 +25,12 @@ pub spec fn total_cost(lines: [Line], costs: [Int]) -> Int {
   lines.sum(line => line_cost(line, costs))
 }
 
+pub spec fn total_size(lines: [Line]) -> Int { lines.sum(line => line.size) }
+
+pub spec fn appears_in(part: Size, lines: [Line]) -> Bool {
+  any line in lines { line.has(part) }
+}
+
 pub spec fn is_ascending<T: Ordered>(items: [T]) -> Bool {
   every later in 0..items.size {
     every earlier in 0..later { items[earlier] < items[later] }
@@ -134,6 +140,7 @@ pub fn without_absorbed(lines: [Line]) -> List<Line> {
 
   claim every case: List<Bool> { any_holds(result, case) == any_holds(lines, case) }
   claim every line in result { lines.has(line) }
+  claim total_size(result) <= total_size(lines)
   claim all_build_on(lines, result)
 
   spec are_standard = every line in lines { is_ascending(line) }
@@ -150,6 +157,7 @@ pub fn without_absorbed(lines: [Line]) -> List<Line> {
       }
     }
 
+    invariant total_size(kept) <= total_size(by_size[..at])
     invariant known.keys() == kept and is_shortest_first(kept)
     invariant every other in kept { by_size[..at].has(other) }
     invariant all_build_on(by_size[..at], kept)
@@ -207,4 +215,8 @@ pub fn lines_weight(lines: [Line], weights: [i128]) -> i128 {
   lines.sum(line => line.sum(part => weights[part]))
 }
 
-pub fn mention_count(lines: [Line]) -> Int { lines.sum(line => Int(line.size)) }
+pub fn mention_count(lines: [Line]) -> Int {
+  claim result == total_size(lines)
+
+  lines.sum(line => Int(line.size))
+}

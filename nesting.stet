@@ -3,12 +3,12 @@
 
 import ./building { cost_at, price_at }
 import ./division { Division }
-import ./divisors { Divisor, divide_by }
+import ./divisors { Divisor, divide_by, size_of }
 import ./groups
 import ./kernels
 import ./lines {
   Line, all_hold, any_holds, line_cost, lines_cost, mention_count, shortest_first, total_cost,
-  without_absorbed,
+  total_size, without_absorbed,
 }
 import ./rules { Rule, is_met_in }
 import ./search
@@ -64,6 +64,7 @@ pub fn nest_lines(lines: [Line], prices: [u32]) -> Rule<Size> {
 // It takes the same lines as `nest`. Comparing there, for every divisor, would double the work at
 // each level of nesting.
 fn nest_table(lines: [Line], parts: Parts) -> Rule<Size> {
+  decreases lines.size
   claim cost_at(result, parts.prices) <= total_cost(lines, parts.costs)
   claim every case: List<Size> {
     is_met_in(result, case) == any_holds(lines, parts.values(case))
@@ -74,11 +75,16 @@ fn nest_table(lines: [Line], parts: Parts) -> Rule<Size> {
   group = groups.lone_two_of_four(varying) else return searched
 
   Division { quotient, remainder } = divide_by(:group(group), varying)
+
+  // The remainder has six lines fewer. Like the check in `nest`, this keeps a slip in the search
+  // from making the nesting endless.
+  if remainder.size >= lines.size { return searched }
+
   group_rule = rule_for(:group(group), parts)
   with_group = building.all_of([parts.written_out(quotient), group_rule])
 
-  // allow(may-not-terminate): the remainder has six lines fewer. Going deeper again takes a part
-  // that they all share, so the depth is at most about the square root of the table's size.
+  // allow(deep-input): going deeper again takes a part that the other lines all share, so the depth is
+  // at most about the square root of the table's size.
   either = building.any_of([with_group, nest_table(remainder, parts)])
   plain = building.all_of([parts.line_rule(kernels.common_parts(lines)), either])
   if parts.rank(searched, group_rule) <= parts.rank(plain, group_rule) { searched } else { plain }
@@ -86,6 +92,8 @@ fn nest_table(lines: [Line], parts: Parts) -> Rule<Size> {
 
 // The lines are in order of size, and none absorbs another.
 fn nest(given: [Line], given_parts: Parts) -> Rule<Size> {
+  decreases (total_size(given), 0)
+  claim terminates
   claim cost_at(result, given_parts.prices) <= total_cost(given, given_parts.costs)
   claim every case: List<Size> {
     is_met_in(result, case) == any_holds(given, given_parts.values(case))
@@ -93,6 +101,9 @@ fn nest(given: [Line], given_parts: Parts) -> Rule<Size> {
 
   var lines = copy given, parts = copy given_parts
   loop {
+    decreases total_size(lines)
+    invariant total_size(lines) <= total_size(given)
+
     // No round raises the cost of the lines, or changes what they accept.
     invariant parts.prices == given_parts.prices
       and total_cost(lines, parts.costs) <= total_cost(given, given_parts.costs)
@@ -102,8 +113,12 @@ fn nest(given: [Line], given_parts: Parts) -> Rule<Size> {
 
     mentions = mention_count(lines)
     for divisor in search.next_divisors(lines, parts.weights) {
-      // allow(may-not-terminate): a divisor that gets nested either has shorter lines than these,
-      // or repeats no part and so needs no nesting. That also limits the depth.
+      // The search only proposes divisors that are smaller than the lines. Checking that here means
+      // that nesting ends whatever it proposes.
+      if divisor.size_to_nest() >= mentions { continue }
+
+      // allow(deep-input): a divisor that gets nested either has shorter lines than these, or repeats
+      // no part and so needs no nesting.
       // allow(slow-guard): the check is one pass over the lines, and dividing makes several.
       pull_out(divisor, edit lines, edit parts)
     }
@@ -116,6 +131,7 @@ fn nest(given: [Line], given_parts: Parts) -> Rule<Size> {
 // cost more to read.
 fn pull_out(divisor: Divisor, edit lines: List<Line>, edit parts: Parts) {
   require parts.has_all(lines)
+  decreases (size_of(divisor), 2)
   claim parts.prices == old parts.prices
   claim total_cost(lines, parts.costs) <= total_cost(old lines, old parts.costs)
   claim every case: List<Size> {
@@ -137,6 +153,7 @@ fn pull_out(divisor: Divisor, edit lines: List<Line>, edit parts: Parts) {
 }
 
 fn rule_for(divisor: Divisor, parts: Parts) -> Rule<Size> {
+  decreases (size_of(divisor), 1)
   claim every case: List<Size> { is_met_in(result, case) == divisor.holds(parts.values(case)) }
 
   match divisor {

@@ -1,0 +1,18 @@
+import random
+
+import ./lines { mention_count, without_absorbed }
+
+fn drawn_lines(seed: u64) -> List<Line> {
+  var rng = random.new(seed)
+  without_absorbed(List.filled_by(1 + rng.below(30), _ => {
+    Set.of(List.filled_by(2 + rng.below(4), _ => Size(rng.below(8)))).keys().sorted()
+  }))
+}
+
+// nesting.stet skips any other, which would cost it a factor unnoticed.
+test "every divisor that's proposed is smaller than the lines" (seed: u64, costs: [u32; 8]) {
+  lines = drawn_lines(seed)
+  for divisor in next_divisors(lines, costs.map(cost => weight(cost, 1))) {
+    expect divisor.size_to_nest() < mention_count(lines)
+  }
+}
