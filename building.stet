@@ -2,6 +2,7 @@
 
 part proofs/building
 
+import ./lines { is_below }
 import ./rules { Rule, is_met_in, mentions, mentions_in }
 
 // What a rule over numbered conditions costs.
@@ -70,6 +71,7 @@ pub fn all_and<C: Key + Copy + Owned>(conditions: [C], rest: Rule<C>) -> Rule<C>
 
 // Replaces each number by the condition at that position.
 pub fn labeled<C: Equal + Copy + Owned>(rule: Rule<Size>, conditions: [C]) -> Rule<C> {
+  proved require is_below(mentions(rule), conditions.size)
   claim are_labels(mentions(result), mentions(rule), conditions)
   claim every case: List<C> {
     every numbers: List<Size> {
@@ -88,6 +90,7 @@ pub fn labeled<C: Equal + Copy + Owned>(rule: Rule<Size>, conditions: [C]) -> Ru
 }
 
 fn labeled_parts<C: Equal + Copy + Owned>(parts: [Rule<Size>], conditions: [C]) -> List<Rule<C>> {
+  proved require is_below(mentions_in(parts), conditions.size)
   claim result.size == parts.size
   claim are_labels(mentions_in(result), mentions_in(parts), conditions)
   claim every case: List<C> {
@@ -118,6 +121,10 @@ pub spec fn is_same_case<C: Equal>(numbers: [Size], case: [C], conditions: [C]) 
 // Puts each group's short parts first.
 pub fn in_reading_order(rule: Rule<Size>) -> Rule<Size> {
   claim every prices: List<u32> { cost_at(result, prices) == cost_at(rule, prices) }
+  claim every count: Int {
+    if is_below(mentions(rule), count) { is_below(mentions(result), count) }
+  }
+
   claim every case: List<Size> { is_met_in(result, case) == is_met_in(rule, case) }
 
   match rule {
@@ -136,6 +143,10 @@ fn ordered_parts(parts: [Rule<Size>]) -> List<Rule<Size>> {
 
   claim every case: List<Size> {
     result.count(part => is_met_in(part, case)) == parts.count(part => is_met_in(part, case))
+  }
+
+  claim every count: Int {
+    if is_below(mentions_in(parts), count) { is_below(mentions_in(result), count) }
   }
 
   parts.map(part => in_reading_order(part)).sorted_by(reading_order)

@@ -1,7 +1,7 @@
 // Algebraic division. Reading "and" as times and "or" as plus, it writes some lines as
 // quotient × divisor + remainder.
 
-import ./lines { Line, all_hold, any_holds, joined }
+import ./lines { Line, all_hold, any_holds, are_below, is_below, joined }
 
 pub data Division { quotient: List<Line>, remainder: List<Line> }
 
@@ -10,10 +10,18 @@ pub spec fn Division.holds(self, divisor_holds: Bool, case: [Bool]) -> Bool {
   (any_holds(@quotient, case) and divisor_holds) or any_holds(@remainder, case)
 }
 
+pub spec fn Division.is_below(self, count: Int) -> Bool {
+  are_below(@quotient, count) and are_below(@remainder, count)
+}
+
 // Returns the largest quotient that has no part in common with the divisor.
 pub fn divide(lines: [Line], divisor: [Line]) -> Division {
   claim every case: List<Bool> {
     any_holds(lines, case) == result.holds(any_holds(divisor, case), case)
+  }
+
+  claim every count: Int {
+    if are_below(lines, count) { result.is_below(count) }
   }
 
   known = Set.of(lines)
@@ -26,6 +34,12 @@ pub fn divide(lines: [Line], divisor: [Line]) -> Division {
     invariant every case: List<Bool> {
       if any_holds(divisor, case) and any each in quotient { all_hold(each, case) } {
         any_holds(lines, case)
+      }
+    }
+
+    invariant every count: Int {
+      if are_below(lines, count) {
+        every each in quotient { is_below(each, count) }
       }
     }
 

@@ -1,7 +1,9 @@
 // What the search can propose to divide by.
 
 import ./division { Division }
-import ./lines { Line, any_holds, is_true, mention_count, total_size, with_absorbed }
+import ./lines {
+  Line, any_holds, are_below, is_below, is_true, mention_count, total_size, with_absorbed,
+}
 
 // Plain lines get nested in their turn, and a group is written as it is.
 pub type Divisor = plain(List<Line>) | group(Group)
@@ -15,6 +17,17 @@ pub spec fn Divisor.holds(self, case: [Bool]) -> Bool {
     :plain(lines) => any_holds(lines, case)
     :group(group) => group.members.count(member => is_true(member, case)) >= group.needed
   }
+}
+
+pub spec fn Divisor.is_below(self, count: Int) -> Bool {
+  match self {
+    :plain(lines) => are_below(lines, count)
+    :group(group) => group.is_below(count)
+  }
+}
+
+pub spec fn Group.is_below(self, count: Int) -> Bool {
+  is_below(@members, count) and are_below(@absorbed, count)
 }
 
 // How many parts there are to nest in a divisor. A group has none, since it's written as it is.
@@ -34,6 +47,10 @@ pub fn divide_by(divisor: Divisor, lines: [Line]) -> Division {
     any_holds(lines, case) == result.holds(divisor.holds(case), case)
   }
 
+  claim every count: Int {
+    if are_below(lines, count) and divisor.is_below(count) { result.is_below(count) }
+  }
+
   match divisor {
     :plain(divisor_lines) => division.divide(lines, divisor_lines)
     :group(group) => division.divide(
@@ -48,6 +65,10 @@ pub fn combinations(needed: Size, members: [Size]) -> List<Line> {
   claim terminates
   claim every case: List<Bool> {
     any_holds(result, case) == (members.count(member => is_true(member, case)) >= needed)
+  }
+
+  claim every count: Int {
+    if is_below(members, count) { are_below(result, count) }
   }
 
   if needed == 0 { return [[]] }

@@ -2,15 +2,27 @@
 
 import ./divisors { Group, combinations }
 import ./line_index { LineIndex }
-import ./lines { Line, is_absorbed, joined, lines_weight }
+import ./lines { Line, appears_in, are_below, is_absorbed, is_below, joined, lines_weight }
 
 // Finds the groups whose members appear nowhere else, so that each can be treated as one part.
 // That includes plain "or"s, which need one member, and "and"s, which need them all. No two of the
 // groups overlap.
 pub fn self_contained(index: LineIndex) -> List<Group> {
+  claim every count: Int {
+    if are_below(index.lines, count) {
+      every group in result { group.is_below(count) }
+    }
+  }
+
   lines = index.lines
   var groups = List<Group>(), placed = Set<Size>()
   for part, rows in index.rows {
+    invariant every count: Int {
+      if are_below(lines, count) {
+        every group in groups { group.is_below(count) }
+      }
+    }
+
     // A line that shares nothing is finished. Merging those as they appear would gain nothing, and
     // would copy one ever larger "or" in each round.
     if placed.has(part) or lines[rows[0]].all(each => index.rows[each].size == 1) { continue }
@@ -29,6 +41,9 @@ pub fn self_contained(index: LineIndex) -> List<Group> {
 
 // The parts that could trade places with `part` throughout, and leave the same lines.
 fn interchangeable(part: Size, index: LineIndex) -> Set<Size> {
+  proved require index.rows.has(part)
+  claim every member in result { appears_in(member, index.lines) }
+
   lines = index.lines
   rows = index.rows[part]
 
@@ -43,13 +58,20 @@ fn interchangeable(part: Size, index: LineIndex) -> Set<Size> {
 // Finds at-least groups whose members may appear in other lines too, beginning with the one whose
 // lines weigh the most. They may overlap.
 pub fn embedded(index: LineIndex, weights: [i128]) -> List<Group> {
+  proved require are_below(index.lines, weights.size)
+  claim every group in result { group.is_below(weights.size) }
+
   known = Set.of(index.lines)
   var covered_weights = Map<Group, i128>(), covered = Set<Line>()
   for row, line in index.lines {
+    invariant every group, _ in covered_weights { group.is_below(weights.size) }
+
     if covered.has(line) { continue }
 
     swaps = index.swaps(row)
     for seed in Set.of(swaps.values().filter(parts => parts.size > 1)) {
+      invariant every group, _ in covered_weights { group.is_below(weights.size) }
+
       context = line.filter(part => not seed.has(part))
       candidates = swaps.filter((_, parts) => parts.any(part => seed.has(part))).keys()
       members = grown(seed, context, candidates, known)
@@ -58,6 +80,13 @@ pub fn embedded(index: LineIndex, weights: [i128]) -> List<Group> {
       present = spelled_out.filter(each => known.has(each))
       absorbed = spelled_out.filter(each => not known.has(each))
       group = Group { needed: seed.size, members, absorbed }
+      prove is_below(line, weights.size)
+        and is_below(seed, weights.size)
+        and is_below(context, weights.size)
+      prove is_below(candidates, weights.size)
+      prove is_below(group.members, weights.size)
+      prove are_below(spelled_out, weights.size)
+      prove group.is_below(weights.size)
       covered.extend(present)
       covered_weights.get_or_insert(group, 0) += lines_weight(present, weights)
     }
@@ -69,6 +98,9 @@ pub fn embedded(index: LineIndex, weights: [i128]) -> List<Group> {
 // Starts from "all of `seed`", and adds each candidate whose new combinations the known lines
 // already accept when `context` holds. Returns the members.
 fn grown(seed: Line, context: Line, candidates: [Size], known: Set<Line>) -> List<Size> {
+  proved require seed.size > 0
+  claim every member in result { seed.has(member) or candidates.has(member) }
+
   var members = copy seed, stubs = combinations(seed.size - 1, seed)
   for candidate in candidates {
     if not stubs.all(stub => is_absorbed(joined(context, stub + [candidate]), known)) { continue }
@@ -86,18 +118,32 @@ fn grown(seed: Line, context: Line, candidates: [Size], known: Set<Line>) -> Lis
 // Finds "any two of these four", if the lines have all six pairs of exactly one set of four parts.
 // Unlike `embedded`, it misses none.
 pub fn lone_two_of_four(lines: [Line]) -> Group? {
+  claim is_drawn_from(result, lines)
+
   // For each part, the higher ones that it's paired with.
   var partners = Map<Size, Set<Size>>()
   for line in lines {
+    invariant every low, highs in partners {
+      appears_in(low, lines) and every high in highs { appears_in(high, lines) }
+    }
+
     if line is [low, high] { partners.get_or_insert(low, Set()).add(high) }
   }
 
   var found: Group? = none
   for first, seconds in partners {
+    invariant is_drawn_from(found, lines)
+
     for second in seconds {
+      invariant is_drawn_from(found, lines)
+
       thirds = seconds.intersection(partners.get(second) else continue)
       for third in thirds {
+        invariant is_drawn_from(found, lines)
+
         for fourth in thirds.intersection(partners.get(third) else continue) {
+          invariant is_drawn_from(found, lines)
+
           if found is not none { return none }
           found = Group { needed: 2, members: [first, second, third, fourth] }
         }
@@ -106,4 +152,12 @@ pub fn lone_two_of_four(lines: [Line]) -> Group? {
   }
 
   found
+}
+
+spec fn is_drawn_from(found: Group?, lines: [Line]) -> Bool {
+  if found is some(group) {
+    group.absorbed.is_empty() and every member in group.members { appears_in(member, lines) }
+  } else {
+    true
+  }
 }

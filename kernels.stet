@@ -2,18 +2,25 @@
 // parts in common, once all that they have in common is taken out.
 
 import ./division { divide }
-import ./lines { Line, all_hold, any_holds, appears_in, total_size }
+import ./lines { Line, all_hold, any_holds, appears_in, are_below, total_size }
 
 // Only the parts that are repeated most heavily start a search in each round, which keeps
 // a round's time proportional to the table's size. The others get their turn in later rounds.
 const starts_per_round = 8
 
 pub fn find(lines: [Line], weights: [i128]) -> List<List<Line>> {
+  proved require are_below(lines, weights.size)
+  claim every kernel in result { are_below(kernel, weights.size) }
+
   var found = Set<List<Line>>()
   for start in repeated_parts(lines, weights).first_items(starts_per_round) {
+    invariant every each in found { are_below(each, weights.size) }
+
     var kernel = kernel_of(lines, start)
     while found.add(kernel) {
       decreases total_size(kernel)
+      invariant are_below(kernel, weights.size)
+        and every each in found { are_below(each, weights.size) }
 
       // In (a + b)(c + d + e), the kernel c + d leads to a + b, which divides all of it.
       quotient = divide(lines, kernel).quotient
@@ -51,6 +58,10 @@ pub fn without_common(lines: [Line]) -> List<Line> {
     total_size(result) < total_size(lines)
   }
 
+  claim every count: Int {
+    if are_below(lines, count) { are_below(result, count) }
+  }
+
   common = Set.of(common_parts(lines))
   rest = lines.map(line => line.filter(part => not common.has(part)))
   prove if common_parts(lines).size > 0 {
@@ -64,6 +75,10 @@ pub fn without_common(lines: [Line]) -> List<Line> {
 }
 
 fn kernel_of(lines: [Line], part: Size) -> List<Line> {
+  claim every count: Int {
+    if are_below(lines, count) { are_below(result, count) }
+  }
+
   claim if appears_in(part, lines) { total_size(result) < total_size(lines) }
 
   without_common(lines.filter(line => line.has(part)))
@@ -71,6 +86,7 @@ fn kernel_of(lines: [Line], part: Size) -> List<Line> {
 
 // The parts that are in several lines, beginning with those whose repeats weigh the most.
 fn repeated_parts(lines: [Line], weights: [i128]) -> List<Size> {
+  proved require are_below(lines, weights.size)
   claim every part in result { appears_in(part, lines) }
 
   var counts = Map<Size, Int>()

@@ -4,7 +4,7 @@
 // can have the same fingerprint, and a group that's made up from such a match can have far more
 // combinations than there's memory for.
 
-import ./lines { Line }
+import ./lines { Line, appears_in }
 
 pub type LineIndex {
   pub readonly lines: [Line],
@@ -15,25 +15,91 @@ pub type LineIndex {
   completions: Map<u64, List<(Size, Size)>> = Map(),
   rows_by_fingerprint: Map<u64, List<Size>> = Map(),
 }
-
-pub fn LineIndex.new(lines: [Line]) -> LineIndex {
-  var index = LineIndex { lines }
-  for row, line in lines {
-    fingerprint = fingerprint_of(line)
-    index.fingerprints.push(fingerprint)
-    index.rows_by_fingerprint.get_or_insert(fingerprint, []).push(row)
-    for part in line {
-      index.rows.get_or_insert(part, []).push(row)
-      index.completions.get_or_insert(fingerprint ^ scrambled(part), []).push((row, part))
+  claim @fingerprints.size == @lines.size
+  claim every part, rows in @rows {
+    rows.size > 0 and every row in rows { is_at(part, row, @lines) }
+  }
+  claim every _, pairs in @completions {
+    every (row, part) in pairs { is_at(part, row, @lines) }
+  }
+  claim every _, rows in @rows_by_fingerprint {
+    every row in rows { row < @lines.size }
+  }
+  claim every row, line in @lines {
+    every part in line {
+      @rows.has(part) and @completions.has(@fingerprints[row] ^ scrambled(part))
     }
   }
 
-  index
+pub spec fn is_at(part: Size, row: Size, lines: [Line]) -> Bool {
+  row < lines.size and lines[row].has(part)
+}
+
+pub fn LineIndex.new(lines: [Line]) -> LineIndex {
+  claim result.lines == lines
+
+  fingerprints = lines.map(line => fingerprint_of(line))
+  var rows_by_fingerprint = Map<u64, List<Size>>()
+  for row, fingerprint in fingerprints {
+    invariant every _, rows in rows_by_fingerprint {
+      every each in rows { each < lines.size }
+    }
+
+    rows_by_fingerprint.get_or_insert(fingerprint, []).push(row)
+  }
+
+  LineIndex {
+    lines,
+    rows: rows_of_parts(lines),
+    fingerprints,
+    completions: completions_of(lines, fingerprints),
+    rows_by_fingerprint,
+  }
+}
+
+fn rows_of_parts(lines: [Line]) -> Map<Size, List<Size>> {
+  claim every part, rows in result {
+    rows.size > 0 and every row in rows { is_at(part, row, lines) }
+  }
+
+  claim every line in lines {
+    every part in line { result.has(part) }
+  }
+
+  var rows = Map<Size, List<Size>>()
+  for row, line in lines {
+    for part in line { rows.get_or_insert(part, []).push(row) }
+  }
+
+  rows
+}
+
+fn completions_of(lines: [Line], fingerprints: [u64]) -> Map<u64, List<(Size, Size)>> {
+  proved require fingerprints.size == lines.size
+  claim every _, pairs in result {
+    every (row, part) in pairs { is_at(part, row, lines) }
+  }
+
+  claim every row, line in lines {
+    every part in line { result.has(fingerprints[row] ^ scrambled(part)) }
+  }
+
+  var completions = Map<u64, List<(Size, Size)>>()
+  for row, line in lines {
+    for part in line {
+      completions.get_or_insert(fingerprints[row] ^ scrambled(part), []).push((row, part))
+    }
+  }
+
+  completions
 }
 
 // The parts that can take the place of `part` in the line at `row` to make a line. That includes
 // `part` itself.
 pub fn LineIndex.stand_ins(self, row: Size, part: Size) -> List<Size> {
+  proved require is_at(part, row, @lines)
+  claim every other in result { appears_in(other, @lines) }
+
   @completions[@fingerprints[row] ^ scrambled(part)].filter_map(((other_row, other)) => {
     if is_swapped(@lines[row], part, @lines[other_row], other) { other } else { none }
   })
@@ -41,6 +107,11 @@ pub fn LineIndex.stand_ins(self, row: Size, part: Size) -> List<Size> {
 
 // For each part that's not in the line at `row`, the parts there that it can stand in for.
 pub fn LineIndex.swaps(self, row: Size) -> Map<Size, List<Size>> {
+  proved require row < @lines.size
+  claim every other, parts in result {
+    appears_in(other, @lines) and every part in parts { @lines[row].has(part) }
+  }
+
   var swaps = Map<Size, List<Size>>()
   line = @lines[row]
   for part in line {
@@ -56,6 +127,8 @@ pub fn LineIndex.swaps(self, row: Size) -> Map<Size, List<Size>> {
 
 // Whether the line at `row` is another of the lines once `part` is swapped for `other`.
 pub fn LineIndex.can_swap(self, row: Size, part: Size, other: Size) -> Bool {
+  proved require row < @lines.size
+
   if other == part { return true }
 
   fingerprint = @fingerprints[row] ^ scrambled(part) ^ scrambled(other)

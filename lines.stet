@@ -31,6 +31,15 @@ pub spec fn appears_in(part: Size, lines: [Line]) -> Bool {
   any line in lines { line.has(part) }
 }
 
+// The lines only have parts whose numbers are less than `count`.
+pub spec fn are_below(lines: [Line], count: Int) -> Bool {
+  every line in lines { is_below(line, count) }
+}
+
+pub spec fn is_below(line: [Size], count: Int) -> Bool {
+  every part in line { part < count }
+}
+
 pub spec fn is_ascending<T: Ordered>(items: [T]) -> Bool {
   every later in 0..items.size {
     every earlier in 0..later { items[earlier] < items[later] }
@@ -84,6 +93,10 @@ pub fn includes(line: [Size], other: [Size]) -> Bool {
 pub fn joined(first: Line, second: Line) -> Line {
   claim every case: List<Bool> {
     all_hold(result, case) == (all_hold(first, case) and all_hold(second, case))
+  }
+
+  claim every count: Int {
+    if is_below(first, count) and is_below(second, count) { is_below(result, count) }
   }
 
   (first + second).sorted()
@@ -199,6 +212,7 @@ pub fn without_absorbed(lines: [Line]) -> List<Line> {
 // have to be in order of size.
 pub fn with_absorbed(lines: [Line], extra: [Line]) -> List<Line> {
   claim every case: List<Bool> { any_holds(result, case) == any_holds(lines, case) }
+  claim every line in result { lines.has(line) or extra.has(line) }
 
   known = Set.of(lines)
   lines + extra.filter(line => is_absorbed(line, known))
@@ -206,12 +220,15 @@ pub fn with_absorbed(lines: [Line], extra: [Line]) -> List<Line> {
 
 // The cost of reading the lines, where `costs` has the cost of each part.
 pub fn lines_cost(lines: [Line], costs: [Int]) -> Int {
+  proved require are_below(lines, costs.size)
   claim result == total_cost(lines, costs)
 
   lines.sum(line => line.sum(part => costs[part]))
 }
 
 pub fn lines_weight(lines: [Line], weights: [i128]) -> i128 {
+  proved require are_below(lines, weights.size)
+
   lines.sum(line => line.sum(part => weights[part]))
 }
 

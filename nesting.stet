@@ -7,10 +7,10 @@ import ./divisors { Divisor, divide_by, size_of }
 import ./groups
 import ./kernels
 import ./lines {
-  Line, all_hold, any_holds, line_cost, lines_cost, mention_count, shortest_first, total_cost,
-  total_size, without_absorbed,
+  Line, all_hold, any_holds, are_below, is_below, line_cost, lines_cost, mention_count,
+  shortest_first, total_cost, total_size, without_absorbed,
 }
-import ./rules { Rule, is_met_in }
+import ./rules { Rule, is_met_in, mentions }
 import ./search
 
 // The rule that each number in a line stands for, with its cost and its weight in the search. The
@@ -21,15 +21,22 @@ type Parts {
   costs: List<Int> = [],
   weights: List<i128> = [],
 }
-  claim @costs.size == @rules.size
+  claim @costs.size == @rules.size and @weights.size == @rules.size
+  claim every rule in @rules { is_priced(rule, @prices) }
   claim every at, rule in @rules { @costs[at] == cost_at(rule, @prices) }
   claim every cost in @costs { cost >= 0 }
+
+pub spec fn is_priced(rule: Rule<Size>, prices: [u32]) -> Bool {
+  is_below(mentions(rule), prices.size)
+}
 
 // Whether each part is true, in a case that's given as a list of the conditions that are.
 spec fn Parts.values(self, case: [Size]) -> [Bool] { @rules.map(rule => is_met_in(rule, case)) }
 
 // `prices` has the reading cost of each condition that the lines name. No line absorbs another.
 pub fn nest_lines(lines: [Line], prices: [u32]) -> Rule<Size> {
+  proved require are_below(lines, prices.size)
+  claim is_priced(result, prices)
   claim cost_at(result, prices) <= lines.sum(line => line.sum(number => price_at(number, prices)))
   claim every case: List<Size> {
     is_met_in(result, case) == any line in lines {
@@ -64,7 +71,9 @@ pub fn nest_lines(lines: [Line], prices: [u32]) -> Rule<Size> {
 // It takes the same lines as `nest`. Comparing there, for every divisor, would double the work at
 // each level of nesting.
 fn nest_table(lines: [Line], parts: Parts) -> Rule<Size> {
+  proved require are_below(lines, parts.rules.size)
   decreases lines.size
+  claim is_priced(result, parts.prices)
   claim cost_at(result, parts.prices) <= total_cost(lines, parts.costs)
   claim every case: List<Size> {
     is_met_in(result, case) == any_holds(lines, parts.values(case))
@@ -92,8 +101,10 @@ fn nest_table(lines: [Line], parts: Parts) -> Rule<Size> {
 
 // The lines are in order of size, and none absorbs another.
 fn nest(given: [Line], given_parts: Parts) -> Rule<Size> {
+  proved require are_below(given, given_parts.rules.size)
   decreases (total_size(given), 0)
   claim terminates
+  claim is_priced(result, given_parts.prices)
   claim cost_at(result, given_parts.prices) <= total_cost(given, given_parts.costs)
   claim every case: List<Size> {
     is_met_in(result, case) == any_holds(given, given_parts.values(case))
@@ -102,7 +113,7 @@ fn nest(given: [Line], given_parts: Parts) -> Rule<Size> {
   var lines = copy given, parts = copy given_parts
   loop {
     decreases total_size(lines)
-    invariant total_size(lines) <= total_size(given)
+    invariant total_size(lines) <= total_size(given) and are_below(lines, parts.rules.size)
 
     // No round raises the cost of the lines, or changes what they accept.
     invariant parts.prices == given_parts.prices
@@ -111,28 +122,32 @@ fn nest(given: [Line], given_parts: Parts) -> Rule<Size> {
       any_holds(lines, parts.values(case)) == any_holds(given, given_parts.values(case))
     }
 
-    mentions = mention_count(lines)
-    for divisor in search.next_divisors(lines, parts.weights) {
+    size = mention_count(lines)
+    divisors = search.next_divisors(lines, parts.weights)
+    for divisor in divisors {
+      invariant are_below(lines, parts.rules.size)
+        and every each in divisors { each.is_below(parts.rules.size) }
+
       // The search only proposes divisors that are smaller than the lines. Checking that here means
       // that nesting ends whatever it proposes.
-      if divisor.size_to_nest() >= mentions { continue }
+      if divisor.size_to_nest() >= size { continue }
 
       // allow(deep-input): a divisor that gets nested either has shorter lines than these, or repeats
       // no part and so needs no nesting.
-      // allow(slow-guard): the check is one pass over the lines, and dividing makes several.
       pull_out(divisor, edit lines, edit parts)
     }
 
-    if mention_count(lines) >= mentions { return parts.written_out(lines) }
+    if mention_count(lines) >= size { return parts.written_out(lines) }
   }
 }
 
 // Rewrites quotient × divisor + remainder as quotient × a new part + remainder, unless that would
 // cost more to read.
 fn pull_out(divisor: Divisor, edit lines: List<Line>, edit parts: Parts) {
-  require parts.has_all(lines)
+  proved require are_below(lines, parts.rules.size), divisor.is_below(parts.rules.size)
   decreases (size_of(divisor), 2)
   claim parts.prices == old parts.prices
+  claim parts.rules.size > old parts.rules.size and are_below(lines, parts.rules.size)
   claim total_cost(lines, parts.costs) <= total_cost(old lines, old parts.costs)
   claim every case: List<Size> {
     any_holds(lines, parts.values(case)) == any_holds(old lines, (old parts).values(case))
@@ -140,7 +155,6 @@ fn pull_out(divisor: Divisor, edit lines: List<Line>, edit parts: Parts) {
 
   spec before = parts
 
-  // allow(slow-guard): the check is one pass over the lines, and dividing makes several.
   shorter = parts.substitute(divide_by(divisor, lines), rule_for(divisor, parts))
 
   prove every line in lines {
@@ -153,7 +167,9 @@ fn pull_out(divisor: Divisor, edit lines: List<Line>, edit parts: Parts) {
 }
 
 fn rule_for(divisor: Divisor, parts: Parts) -> Rule<Size> {
+  proved require divisor.is_below(parts.rules.size)
   decreases (size_of(divisor), 1)
+  claim is_priced(result, parts.prices)
   claim every case: List<Size> { is_met_in(result, case) == divisor.holds(parts.values(case)) }
 
   match divisor {
@@ -164,7 +180,8 @@ fn rule_for(divisor: Divisor, parts: Parts) -> Rule<Size> {
 
 // Adds `rule` as a part, and returns the lines of quotient × that part + remainder.
 fn Parts.substitute(edit self, division: Division, rule: Rule<Size>) -> List<Line> {
-  require @has_all(division.quotient), @has_all(division.remainder)
+  proved require division.is_below(@rules.size), is_priced(rule, @prices)
+  claim are_below(result, @rules.size)
   claim (old @costs).is_prefix_of(@costs)
   claim @prices == old @prices
     and @rules.size == old @rules.size + 1
@@ -180,6 +197,7 @@ fn Parts.substitute(edit self, division: Division, rule: Rule<Size>) -> List<Lin
 
 // Returns the new part's number, which is higher than any other.
 fn Parts.add(edit self, take rule: Rule<Size>) -> Size {
+  proved require is_priced(rule, @prices)
   claim (old @costs).is_prefix_of(@costs)
   claim result == old @rules.size and @prices == old @prices
   claim @rules.size == result + 1 and (old @rules).is_prefix_of(@rules) and @rules[result] == rule
@@ -198,6 +216,7 @@ fn Parts.add(edit self, take rule: Rule<Size>) -> Size {
 // Lower is easier to read. Cost comes first, then the number of conditions, and then whether the
 // rule breaks up `group`.
 fn Parts.rank(self, rule: Rule<Size>, group: Rule<Size>) -> (Int, Size, Bool) {
+  proved require is_priced(rule, @prices)
   claim result.0 == cost_at(rule, @prices)
 
   conditions = rule.conditions()
@@ -212,11 +231,9 @@ fn contains(rule: Rule<Size>, wanted: Rule<Size>) -> Bool {
   }
 }
 
-fn Parts.has_all(self, lines: [Line]) -> Bool {
-  lines.all(line => line.all(part => part < @rules.size))
-}
-
 fn Parts.written_out(self, lines: [Line]) -> Rule<Size> {
+  proved require are_below(lines, @rules.size)
+  claim is_priced(result, @prices)
   claim cost_at(result, @prices) == total_cost(lines, @costs)
   claim every case: List<Size> { is_met_in(result, case) == any_holds(lines, @values(case)) }
 
@@ -226,6 +243,8 @@ fn Parts.written_out(self, lines: [Line]) -> Rule<Size> {
 }
 
 fn Parts.line_rule(self, line: Line) -> Rule<Size> {
+  proved require is_below(line, @rules.size)
+  claim is_priced(result, @prices)
   claim cost_at(result, @prices) == line_cost(line, @costs)
   claim every case: List<Size> { is_met_in(result, case) == all_hold(line, @values(case)) }
 
@@ -235,6 +254,7 @@ fn Parts.line_rule(self, line: Line) -> Rule<Size> {
 }
 
 fn Parts.rules_of(self, line: [Size]) -> List<Rule<Size>> {
+  proved require is_below(line, @rules.size)
   claim result.size == line.size
   claim every at, part in line { part < @rules.size and result[at] == @rules[part] }
 

@@ -6,7 +6,7 @@ import ./divisors { Divisor, Group, divide_by }
 import ./groups
 import ./kernels
 import ./line_index { LineIndex }
-import ./lines { Line, lines_weight }
+import ./lines { Line, are_below, lines_weight }
 
 // Scoring a group takes a division, so each round only scores the most promising.
 const groups_per_round = 8
@@ -17,6 +17,9 @@ pub fn weight(cost: Int, condition_count: Size) -> i128 { (i128(cost) << 32) + c
 
 // `lines` are in order of size, and none absorbs another. `weights` has the weight of each part.
 pub fn next_divisors(lines: [Line], weights: [i128]) -> List<Divisor> {
+  proved require are_below(lines, weights.size)
+  claim every divisor in result { divisor.is_below(weights.size) }
+
   index = LineIndex.new(lines)
   if index.rows.all((_, rows) => rows.size == 1) { return [] }
   if not kernels.common_parts(lines).is_empty() { return [:plain(kernels.without_common(lines))] }
@@ -37,6 +40,10 @@ pub fn next_divisors(lines: [Line], weights: [i128]) -> List<Divisor> {
 
 // "At least one of" and "all of" read better as an "or" and an "and".
 fn divisor_for(group: Group) -> Divisor {
+  claim every count: Int {
+    if group.is_below(count) { result.is_below(count) }
+  }
+
   if group.needed == 1 { return :plain(group.members.map(member => [member].list())) }
   if group.needed == group.members.size { return :plain([group.members]) }
   :group(group)
@@ -46,6 +53,8 @@ fn divisor_for(group: Group) -> Divisor {
 // nesting.stet would turn the divisor down: that first writes it beside each line of the quotient,
 // which can weigh more than the lines did if many of a group's lines were absorbed.
 fn weight_after(lines: [Line], divisor: Divisor, weights: [i128]) -> i128? {
+  proved require are_below(lines, weights.size), divisor.is_below(weights.size)
+
   Division { quotient, remainder } = divide_by(divisor, lines)
   rest = lines_weight(quotient, weights) + lines_weight(remainder, weights)
   own = match divisor {
