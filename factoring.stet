@@ -7,6 +7,7 @@ import ./lines { only_adds_to }
 import ./nesting
 import ./rules { is_met_in, mentions }
 import ./tables { is_shared, is_used, some_line_holds }
+import ./weighing
 
 pub type Rule<C: Owned> = rules.Rule<C>
 pub type SameText = tables.SameText
@@ -15,7 +16,15 @@ pub type SameText = tables.SameText
 // `cost_of` says how much each condition costs to read, and is called once for each at most.
 pub fn factor<C: Key + Copy + Owned + Shown>(lines: [List<C>], cost_of: fn(C) -> u32) -> Rule<C>
     fails SameText {
+  // It always ends. It can only panic by running out of stack, or if a total overflows.
   claim terminates
+  claim never panics except [
+    "deep recursion",
+    "deep values",
+    prelude.Slice.sum,
+    weighing.plus,
+    weighing.times,
+  ]
 
   // It refuses only conditions that a reviewer couldn't tell apart.
   claim fails == tables.has_same_text(lines)

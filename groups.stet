@@ -3,6 +3,7 @@
 import ./divisors { Group, combinations }
 import ./line_index { LineIndex }
 import ./lines { Line, appears_in, are_below, is_absorbed, is_below, joined, lines_weight }
+import ./weighing { plus, times }
 
 // Finds the groups whose members appear nowhere else, so that each can be treated as one part.
 // That includes plain "or"s, which need one member, and "and"s, which need them all. No two of the
@@ -88,11 +89,12 @@ pub fn embedded(index: LineIndex, weights: [i128]) -> List<Group> {
       prove are_below(spelled_out, weights.size)
       prove group.is_below(weights.size)
       covered.extend(present)
-      covered_weights.get_or_insert(group, 0) += lines_weight(present, weights)
+      edit total = covered_weights.get_or_insert(group, 0)
+      total = plus(total, lines_weight(present, weights))
     }
   }
 
-  covered_weights.keys().sorted_by(group => -covered_weights[group])
+  covered_weights.keys().sorted_by(group => times(covered_weights[group], -1))
 }
 
 // Starts from "all of `seed`", and adds each candidate whose new combinations the known lines

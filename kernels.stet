@@ -3,6 +3,7 @@
 
 import ./division { divide }
 import ./lines { Line, all_hold, any_holds, appears_in, are_below, total_size }
+import ./weighing { times }
 
 // Only the parts that are repeated most heavily start a search in each round, which keeps
 // a round's time proportional to the table's size. The others get their turn in later rounds.
@@ -95,5 +96,6 @@ fn repeated_parts(lines: [Line], weights: [i128]) -> List<Size> {
   }
 
   counts.retain((_, count) => count > 1)
-  counts.keys().sorted_by(part => (-(counts[part] - 1) * weights[part], part))
+  prove every part, _ in counts { appears_in(part, lines) and part < weights.size }
+  counts.keys().sorted_by(part => (times(weights[part], 1 - counts[part]), part))
 }

@@ -7,6 +7,7 @@ import ./groups
 import ./kernels
 import ./line_index { LineIndex }
 import ./lines { Line, are_below, lines_weight }
+import ./weighing { plus, times }
 
 // Scoring a group takes a division, so each round only scores the most promising.
 const groups_per_round = 8
@@ -56,15 +57,15 @@ fn weight_after(lines: [Line], divisor: Divisor, weights: [i128]) -> i128? {
   proved require are_below(lines, weights.size), divisor.is_below(weights.size)
 
   Division { quotient, remainder } = divide_by(divisor, lines)
-  rest = lines_weight(quotient, weights) + lines_weight(remainder, weights)
+  rest = plus(lines_weight(quotient, weights), lines_weight(remainder, weights))
   own = match divisor {
     :plain(divisor_lines) => lines_weight(divisor_lines, weights)
     :group(group) => group.members.sum(member => weights[member])
   }
 
-  if quotient.is_empty() or rest + own * quotient.size > lines_weight(lines, weights) {
+  if quotient.is_empty() or plus(rest, times(own, quotient.size)) > lines_weight(lines, weights) {
     return none
   }
 
-  rest + own
+  plus(rest, own)
 }
