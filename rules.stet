@@ -38,6 +38,8 @@ pub spec fn mentions_in<C: Copy + Owned>(parts: [Rule<C>]) -> [C] {
 // Whether the rule accepts a case. `holds` says which conditions are true in that case.
 pub fn Rule.accepts(self, holds: fn(C) -> Bool) -> Bool {
   claim result == is_met(self, holds)
+  claim terminates
+  claim never panics except ["deep recursion"]
 
   match self {
     :condition(condition) => holds(condition)
@@ -61,6 +63,8 @@ fn count_accepting<C: Owned>(parts: [Rule<C>], holds: fn(C) -> Bool) -> Int {
 // The cost of reading the rule, which counts a condition each time that it appears.
 pub fn Rule.cost<C: Copy + Owned>(self, cost_of: fn(C) -> u32) -> Int {
   claim result == mentions(self).sum(condition => Int(cost_of(condition)))
+  claim terminates
+  claim never panics except ["deep recursion", prelude.Slice.sum]
 
   @conditions().sum(condition => Int(cost_of(condition)))
 }
@@ -68,6 +72,8 @@ pub fn Rule.cost<C: Copy + Owned>(self, cost_of: fn(C) -> u32) -> Int {
 // The rule's conditions in the order that they're read, each as often as it appears.
 pub fn Rule.conditions<C: Copy + Owned>(self) -> List<C> {
   claim identical(result, mentions(self))
+  claim terminates
+  claim never panics except ["deep recursion"]
 
   match self {
     :condition(condition) => [condition]
@@ -90,6 +96,9 @@ pub Rule<C: Owned + Shown> is Shown {
 }
 
 fn one_line<C: Owned + Shown>(rule: Rule<C>) -> Text {
+  claim terminates
+  claim never panics except ["deep recursion"]
+
   match rule {
     :condition(condition) => "{condition}"
     :all_of([]) => "always"
@@ -110,6 +119,9 @@ fn operand<C: Owned + Shown>(rule: Rule<C>) -> Text {
 
 // The rule as an indented list with an item for each condition. It has no final newline.
 pub fn Rule.outline<C: Owned + Shown>(self) -> Text {
+  claim terminates
+  claim never panics except ["deep recursion"]
+
   match self {
     :condition(condition) => "{condition}"
     :all_of([]) => "always"
