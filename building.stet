@@ -149,7 +149,10 @@ fn ordered_parts(parts: [Rule<Size>]) -> List<Rule<Size>> {
     if is_below(mentions_in(parts), count) { is_below(mentions_in(result), count) }
   }
 
-  parts.map(part => in_reading_order(part)).sorted_by(reading_order)
+  ordered = parts.map(part => in_reading_order(part)).sorted_by(reading_order)
+  proof below_part_by_part(parts)
+  proof below_part_by_part(ordered)
+  ordered
 }
 
 fn reading_order(rule: Rule<Size>) -> (Size, List<Size>) {

@@ -196,15 +196,7 @@ pub fn without_absorbed(lines: [Line]) -> List<Line> {
     kept.push(line)
   }
 
-  prove every line in lines {
-    every base in kept {
-      if are_standard and asks_for_all(line, base) and asks_for_all(base, line) { base == line }
-    }
-  } by {
-    included_is_shorter(line, base)
-    included_is_shorter(base, line)
-  }
-
+  proof only_absorbed_are_dropped(kept, lines)
   kept
 }
 

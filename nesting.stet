@@ -56,6 +56,14 @@ pub fn nest_lines(lines: [Line], prices: [u32]) -> Rule<Size> {
     line_cost(line, parts.costs) == line.sum(number => price_at(number, prices))
   }
 
+  // So far the parts are just the conditions. Without this step, a fresh search loses the proof.
+  prove every case: List<Size> {
+    every line in lines {
+      all_hold(line, parts.values(case))
+        == every number in line { number < prices.size and case.has(number) }
+    }
+  }
+
   nested = nest_table(shortest_first(lines), parts)
   prove every case: List<Size> {
     is_met_in(nested, case) == any_holds(lines, parts.values(case))

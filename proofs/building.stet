@@ -25,3 +25,9 @@ pub proof fn same_case_exists<C: Equal>(case: [C], conditions: [C]) {
     conditions,
   )
 }
+
+proof fn below_part_by_part(parts: [Rule<Size>]) {
+  claim every count: Int {
+    is_below(mentions_in(parts), count) == every part in parts { is_below(mentions(part), count) }
+  }
+}
