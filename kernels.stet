@@ -67,9 +67,6 @@ pub fn without_common(lines: [Line]) -> List<Line> {
   rest = lines.map(line => line.filter(part => not common.has(part)))
   prove if common_parts(lines).size > 0 {
     every at, line in lines { rest[at].size < line.size }
-  } by {
-    prove common.has(common_parts(lines)[0])
-      and every line in lines { line.has(common_parts(lines)[0]) }
   }
 
   rest

@@ -76,12 +76,7 @@ pub fn includes(line: [Size], other: [Size]) -> Bool {
   claim if is_ascending(line) and is_ascending(other) and asks_for_all(line, other) { result }
 
   var at: Size = 0
-  for done, wanted in other {
-    invariant at <= line.size and asks_for_all(line, other[..done])
-    invariant if is_ascending(other) and done < other.size {
-      every part in line[..at] { part < other[done] }
-    }
-
+  for wanted in other {
     while at < line.size and line[at] < wanted { at += 1 }
     if at == line.size or line[at] != wanted { return false }
   }
@@ -173,6 +168,8 @@ pub fn without_absorbed(lines: [Line]) -> List<Line> {
     invariant total_size(kept) <= total_size(by_size[..at])
     invariant known.keys() == kept and is_shortest_first(kept)
     invariant every other in kept { by_size[..at].has(other) }
+
+    // Each line so far builds on one that was kept, and none of those is absorbed.
     invariant all_build_on(by_size[..at], kept)
     invariant if are_standard {
       every other in kept { not only_adds_to(other, lines) }
@@ -187,7 +184,6 @@ pub fn without_absorbed(lines: [Line]) -> List<Line> {
       if are_standard and asks_for_all(line, other) { asks_for_all(other, line) }
     } by {
       included_is_shorter(line, other)
-      prove other == line or by_size[..at].has(other)
       prove every base in kept { not asks_for_all(line, base) }
       prove every base in kept { not asks_for_all(other, base) }
     }

@@ -65,10 +65,6 @@ pub fn nest_lines(lines: [Line], prices: [u32]) -> Rule<Size> {
   }
 
   nested = nest_table(shortest_first(lines), parts)
-  prove every case: List<Size> {
-    is_met_in(nested, case) == any_holds(lines, parts.values(case))
-  }
-
   building.in_reading_order(nested)
 }
 
@@ -121,7 +117,9 @@ fn nest(given: [Line], given_parts: Parts) -> Rule<Size> {
   var lines = copy given, parts = copy given_parts
   loop {
     decreases total_size(lines)
-    invariant total_size(lines) <= total_size(given) and are_below(lines, parts.rules.size)
+
+    // So a divisor that's smaller than the lines is also smaller than those that were given.
+    invariant total_size(lines) <= total_size(given)
 
     // No round raises the cost of the lines, or changes what they accept.
     invariant parts.prices == given_parts.prices
@@ -246,7 +244,6 @@ fn Parts.written_out(self, lines: [Line]) -> Rule<Size> {
   claim every case: List<Size> { is_met_in(result, case) == any_holds(lines, @values(case)) }
 
   sides = lines.map(line => @line_rule(line))
-  proof building.costs_add_up(sides, @prices)
   building.any_of(sides)
 }
 

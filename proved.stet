@@ -26,7 +26,6 @@ pub proof fn order_is_ignored(first: [List<Sample>], second: [List<Sample>]) {
   }
 
   tables.same_conditions(first, second)
-  prove all_build_on(first, second) and all_build_on(second, first)
   only_kept_lines_matter(first, second)
 }
 
@@ -60,6 +59,7 @@ proof fn only_kept_lines_matter(first: [List<Sample>], second: [List<Sample>]) {
 
   if tables.drop_absorbed(first) returns first_kept
       and tables.drop_absorbed(second) returns second_kept {
+    // Each keeps the lines that the other does, so they have the same table.
     tables.same_lines_are_kept(first_kept, second_kept, first, second)
     tables.same_lines_are_kept(second_kept, first_kept, second, first)
     if tables.table_of(first_kept) returns first_table

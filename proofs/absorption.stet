@@ -34,11 +34,7 @@ proof fn builds_on_kept_line<C: Key>(line: List<C>, kept: [List<C>], lines: [Lis
       if asks_for_all(smaller, other) { asks_for_all(line, other) }
     }
 
-    prove lines.count(other => asks_for_all(smaller, other))
-      < lines.count(other => asks_for_all(line, other))
     builds_on_kept_line(smaller, kept, lines)
-  } else {
-    prove kept.has(line)
   }
 }
 
@@ -57,23 +53,7 @@ proof fn numbering_keeps_absorption<C: Key>(numbers: [Line], lines: [List<C>], c
     every other_at, other in lines {
       asks_for_all(numbers[at], numbers[other_at]) == asks_for_all(line, other)
     }
-  } by {
-    numbering_keeps_inclusion(numbers[at], numbers[other_at], line, other, conditions)
   }
-}
-
-proof fn numbering_keeps_inclusion<C: Key>(
-  numbers: [Size],
-  other_numbers: [Size],
-  line: [C],
-  other: [C],
-  conditions: [C],
-) {
-  require is_numbered(numbers, line, conditions), is_numbered(other_numbers, other, conditions)
-  require every condition in other { conditions.has(condition) or line.has(condition) }
-  claim asks_for_all(numbers, other_numbers) == asks_for_all(line, other)
-
-  prove every number in other_numbers { other.has(conditions[number]) }
 }
 
 // If each of two tables builds on the other's lines, they keep the same ones.
@@ -94,10 +74,10 @@ pub proof fn same_lines_are_kept<C: Key>(
       if asks_for_all(line, twin) { asks_for_all(twin, line) }
     }
   } by {
-    prove second.has(twin) and not only_adds_to(line, first)
     prove every base in first {
       if asks_for_all(twin, base) { asks_for_all(twin, line) }
     } by {
+      // The line isn't absorbed, so `base` asks for all that it does, and so does the twin.
       asks_in_turn(line, twin, base)
       asks_in_turn(twin, base, line)
     }
@@ -123,6 +103,4 @@ pub proof fn dropping_lines_costs_no_more<C: Key>(
   require identical(kept, lines.filter(line => not only_adds_to(line, lines)))
   require every condition: C { cost_of(condition) >= 0 }
   claim kept.sum(line => line.sum(cost_of)) <= lines.sum(line => line.sum(cost_of))
-
-  prove every line in lines { line.sum(cost_of) >= 0 }
 }

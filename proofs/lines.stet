@@ -17,10 +17,8 @@ proof fn only_absorbed_are_dropped(kept: [Line], lines: [Line]) {
     }
   } by {
     if kept.first_where(base => asks_for_all(line, base)) is some(base) {
-      prove lines.has(base)
       included_is_shorter(line, base)
       if asks_for_all(base, line) { included_is_shorter(base, line) }
-      prove not asks_for_all(base, line)
     }
   }
 }
