@@ -9,11 +9,11 @@ import ./lines { Line, appears_in }
 pub type LineIndex {
   pub readonly lines: [Line],
   // The positions of the lines that have each part. The parts are in order of first appearance.
-  pub readonly rows: Map<Size, List<Size>> = Map(),
-  fingerprints: List<u64> = [],
+  pub readonly rows: Map<Size, List<Size>>,
+  fingerprints: List<u64>,
   // For the fingerprint of a line with one part left out, the row of each such line and that part.
-  completions: Map<u64, List<(Size, Size)>> = Map(),
-  rows_by_fingerprint: Map<u64, List<Size>> = Map(),
+  completions: Map<u64, List<(Size, Size)>>,
+  rows_by_fingerprint: Map<u64, List<Size>>,
 }
   claim @fingerprints.size == @lines.size
   claim every part, rows in @rows {

@@ -96,8 +96,8 @@ fn nest_table(lines: [Line], parts: Parts) -> Rule<Size> {
   group_rule = rule_for(:group(group), parts)
   with_group = building.all_of([parts.written_out(quotient), group_rule])
 
-  // allow(deep-input): going deeper again takes a part that the other lines all share, so the depth is
-  // at most about the square root of the table's size.
+  // allow(deep-input): going deeper again takes a part that the other lines all share, so the depth
+  // is at most about the square root of the table's size.
   either = building.any_of([with_group, nest_table(remainder, parts)])
   plain = building.all_of([parts.line_rule(kernels.common_parts(lines)), either])
   if parts.rank(searched, group_rule) <= parts.rank(plain, group_rule) { searched } else { plain }
@@ -138,8 +138,8 @@ fn nest(given: [Line], given_parts: Parts) -> Rule<Size> {
       // that nesting ends whatever it proposes.
       if divisor.size_to_nest() >= size { continue }
 
-      // allow(deep-input): a divisor that gets nested either has shorter lines than these, or repeats
-      // no part and so needs no nesting.
+      // allow(deep-input): a divisor that gets nested either has shorter lines than these, or
+      // repeats no part and so needs no nesting.
       pull_out(divisor, edit lines, edit parts)
     }
 

@@ -92,13 +92,15 @@ pub fn Rule.conditions<C: Copy + Owned>(self) -> List<C> {
 
 // The rule on one line, as in `member and (adult or at least 2 of (a, b, c))`.
 pub Rule<C: Owned + Shown> is Shown {
-  fn text(self) -> Text { one_line(self) }
+  fn text(self) -> Text {
+    claim terminates
+    claim never panics except ["deep recursion"]
+
+    one_line(self)
+  }
 }
 
 fn one_line<C: Owned + Shown>(rule: Rule<C>) -> Text {
-  claim terminates
-  claim never panics except ["deep recursion"]
-
   match rule {
     :condition(condition) => "{condition}"
     :all_of([]) => "always"
