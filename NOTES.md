@@ -8,6 +8,9 @@
   promises more.
 - **Can conditions depend on each other?** Each is taken as an independent yes or no. The package
   doesn't know that "over 65" implies "over 18", or that "not a member" is the opposite of "member".
+- **Should an absorbed line be able to get a table refused?** It can, if one of its conditions has
+  the same text as a different one. That's likely a mistake in the table, so it's reported, and rule
+  5 is only about the rules that are returned.
 
 ## Rules that must always hold
 1. The nested rule accepts exactly the cases that my lines accept.
@@ -22,6 +25,7 @@
      returned for the other remaining lines alone.
    - The rule never costs more than the plain answer. It breaks up the group only if it's cheaper,
      or costs the same and names fewer conditions, each counted as often as it appears.
+7. `factor` always ends, and only panics if it runs out of memory or stack, or a total overflows.
 
 ## Other rules
 - No lines give the rule "never", which is an empty `any_of`. An empty line gives "always", which is

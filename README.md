@@ -49,7 +49,8 @@ two different ones print the same.
 
 The search is greedy, so the rule is short but not always the cheapest possible. A table of 60 lines
 takes about 2 ms, and one of 1,000 lines under a second. Time grows roughly with the square of the
-size: random tables of 5,000 lines took from 1 to 10 seconds, in under 10 MB.
+size: random tables of 5,000 lines took from 1 to 10 seconds, in under 10 MB. Very long lines cost
+more: 1,000 lines of up to 1,000 conditions, which nest 2,000 levels deep, took 20 s and 180 MB.
 
 ## When a group stays whole
 A lone "any two of these four" is never broken up for a rule that's no easier to read. Drop the
@@ -73,18 +74,33 @@ If those have a lone group in their turn, each such level adds another search.
 - A condition that's in every line appears exactly once, and one that's in no line doesn't appear.
 - The order of the lines doesn't affect the result. Nor does the order inside a line, or repeating a
   line or a condition.
+- Absorbed lines leave no trace. Adding lines that only add conditions to others gives the very same
+  rule, and a condition that only such lines have never appears. They can still get the table
+  refused, as below.
 - `factor` fails exactly when two different conditions in the lines have the same text.
 - `accepts`, `cost` and `conditions` give the answers that those statements are about.
+- `factor`, those three calls and both ways of printing a rule always end. For `factor`, that rests
+  on checks that run on every call: a divisor or a lone group is passed over unless it leaves less
+  to nest.
+- None of them can panic, except by running out of memory or stack, or if a total overflows as
+  `factor` or `cost` works it out. Every index and lookup is proved.
 
-The proofs are about calls that return. They cover any lines and costs, and are checked for one
-sample type of condition (proved.stet), or for `Int` in the case of the last three calls. They assume
-that a condition's cost and text are the same each time that they're asked for.
+The statements about results are about calls that return. The proofs cover any lines and costs, and
+are checked for one sample type of condition (proved.stet), or for `Int` in the case of a rule's own
+calls. They assume that a condition's cost and text are the same each time that they're asked for,
+and that your code for those ends and doesn't panic.
 
 ## What's only tested
-- That absorbed lines leave no trace, and that common factors and at-least groups are found. The
-  proofs hold whatever the search proposes, so they don't say that the rule is short.
+- That common factors and at-least groups are found, and that the two checks above pass over none.
+  The proofs hold whatever the search proposes, so they don't say that the rule is short.
 - That a lone "any two of these four" is held to its plain answer, as described above.
 - That if some rule for the lines names each condition only once, such a rule is returned.
-- That `factor` ends and doesn't panic. Its indexes and sums are checked at run time where they
-  aren't proved.
+- The order of a group's parts, and that no group is needless, as NOTES.md gives them.
+- That totals don't overflow. They're checked at run time, and tested with the highest costs. A cost
+  only overflows if it counts over two billion conditions.
+- That the stack is deep enough, which is tested with a rule of 200 levels. A table needs about
+  n² / 8 conditions, counting repeats, to nest n levels deep.
+- How long `factor` takes. The proof that it ends sets no limit, and the times above were measured
+  by hand.
+- That `cost_of` is asked about each condition once at most.
 - The text of `outline()` and `"{rule}"`.
