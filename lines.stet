@@ -184,6 +184,9 @@ pub fn without_absorbed(lines: [Line]) -> List<Line> {
       if are_standard and asks_for_all(line, other) { asks_for_all(other, line) }
     } by {
       included_is_shorter(line, other)
+
+      // Without this step, the proof only just passes.
+      prove other == line or by_size[..at].has(other)
       prove every base in kept { not asks_for_all(line, base) }
       prove every base in kept { not asks_for_all(other, base) }
     }

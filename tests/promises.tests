@@ -1,6 +1,5 @@
 // What holds for any lines.
 
-import arrays
 import factoring { factor }
 import random
 
@@ -42,7 +41,7 @@ test "an absorbed line leaves no trace" (seed: u64, extra: List<Char>) {
 }
 
 // The lines have every second letter, so that a new one can come before, between or after them.
-fn check_absorbed_lines(lines: [List<Char>], costs: [u32; 15], edit rng: random.Rng) {
+fn check_absorbed_lines(lines: [List<Char>], costs: [u32], edit rng: random.Rng) {
   alphabet = "abcdefghijklmno".char_list()
   spread = lines.map(line => line.map(letter => alphabet[2 * (Int(letter) - Int('a')) + 1]))
 
@@ -67,7 +66,7 @@ test "absorbed lines leave no trace, whichever lines they extend and whatever th
   check_absorbed_lines(crowded_lines(seed), costs, edit rng)
 
   // With costs this close, the search often has to settle a tie.
-  check_absorbed_lines(crowded_lines(seed), arrays.map(costs, cost => cost % 3), edit rng)
+  check_absorbed_lines(crowded_lines(seed), costs.map(cost => cost % 3), edit rng)
 }
 
 test "cost_of is asked about each condition once at most" (seed: u64) {
