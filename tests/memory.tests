@@ -1,6 +1,7 @@
 // The search tries many divisors, and mustn't need room for all of them at once.
 
 import factoring { Rule, factor }
+import random
 import tasks
 
 import ./nested_rules { lines_for }
@@ -45,4 +46,37 @@ test "a deep rule fits in memory when its last level has to repeat a condition" 
 test "many groups whose lines are mostly absorbed fit in memory" {
   rule = factor_in_proportion(trios_with_stand_ins(25, numbers(0, 36)))
   expect rule.cost(_ => 1) == 222
+}
+
+// Tables with many divisors to try, or large ones.
+type Shape = checklist | near_misses | steps | windows | scattered | stand_ins
+
+fn some_of(count: Int, total: Int, edit rng: random.Rng) -> List<Int> {
+  var all = numbers(0, total)
+  rng.shuffle(edit all)
+  all[..count].list()
+}
+
+fn drawn_table(shape: Shape, edit rng: random.Rng) -> List<List<Int>> {
+  size = 240 + rng.below(20)
+  lines = match shape {
+    :checklist => all_but_one(numbers(0, size))
+    :near_misses => List.filled_by(size, _ => some_of(size - 3, size, edit rng))
+    :steps => staircase(size, List.filled_by(3 + rng.below(5), at => numbers(2000 + at, 2)))
+    :windows => List.filled_by(size, at => numbers(at, size / 2))
+    :scattered => List.filled_by(size / 8, _ => some_of(size, 2 * size, edit rng))
+    :stand_ins => trios_with_stand_ins(size / 10, numbers(0, size / 7))
+  }
+
+  // These give a few conditions another use, so that the table has to be searched.
+  lines + List.filled_by(1 + rng.below(3), at => [rng.below(size / 7), 3000 + at].list())
+}
+
+test "memory stays in proportion to the table" {
+  set_time_limit(120s)
+
+  var rng = random.new(1)
+  lines = drawn_table(each(Shape.all), edit rng)
+  rule = factor_in_proportion(lines)
+  expect lines.all(line => rule.accepts(condition => line.has(condition)))
 }
