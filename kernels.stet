@@ -2,33 +2,56 @@
 // parts in common, once all that they have in common is taken out.
 
 import ./division { divide }
-import ./lines { Line, all_hold, any_holds, appears_in, are_below, total_size }
+import ./lines { Line, all_hold, any_holds, appears_in, are_below, includes, total_size }
 import ./weighing { times }
 
-// Only the parts that are repeated most heavily start a search in each round, which keeps
-// a round's time proportional to the table's size. The others get their turn in later rounds.
+// Each kernel takes a division, so only the parts that are repeated most heavily start a search in
+// each round. The others get their turn in later rounds.
 const starts_per_round = 8
 
-pub fn find(lines: [Line], weights: [i128]) -> List<List<Line>> {
+// Long lines can have hundreds of kernels, one inside another, and each nearly as large as the
+// table. So those are named by the parts that lead to them, and written out one at a time.
+pub type Kernel = beside(Line) | quotient(List<Line>)
+
+pub spec fn Kernel.is_below(self, count: Int) -> Bool {
+  if self is :quotient(lines) { are_below(lines, count) } else { true }
+}
+
+// `lines` are those that the kernel was found in.
+pub fn Kernel.written_out(self, lines: [Line]) -> List<Line> {
+  claim every count: Int {
+    if are_below(lines, count) and @is_below(count) { are_below(result, count) }
+  }
+
+  match self {
+    :beside(parts) => without_common(lines.filter(line => includes(line, parts)))
+    :quotient(quotient) => quotient
+  }
+}
+
+pub fn find(lines: [Line], weights: [i128]) -> List<Kernel> {
   proved require are_below(lines, weights.size)
-  claim every kernel in result { are_below(kernel, weights.size) }
+  claim every kernel in result { kernel.is_below(weights.size) }
 
-  var found = Set<List<Line>>()
+  var found = Set<Kernel>()
   for start in repeated_parts(lines, weights).first_items(starts_per_round) {
-    invariant every each in found { are_below(each, weights.size) }
+    invariant every each in found { each.is_below(weights.size) }
 
-    var kernel = kernel_of(lines, start)
-    while found.add(kernel) {
+    var (common, kernel) = kernel_of(lines, start)
+    while not found.has(:quotient(copy kernel)) and found.add(:beside(copy common)) {
       decreases total_size(kernel)
       invariant are_below(kernel, weights.size)
-        and every each in found { are_below(each, weights.size) }
+        and every each in found { each.is_below(weights.size) }
 
       // In (a + b)(c + d + e), the kernel c + d leads to a + b, which divides all of it.
       quotient = divide(lines, kernel).quotient
-      if quotient.size > 1 { found.add(without_common(quotient)) }
+      if quotient.size > 1 { found.add(:quotient(without_common(quotient))) }
 
       next = repeated_parts(kernel, weights).first() else break
-      kernel = kernel_of(kernel, next)
+      (more, inner) = kernel_of(kernel, next)
+      common.extend(more)
+      common.sort()
+      kernel = inner
     }
   }
 
@@ -72,14 +95,16 @@ pub fn without_common(lines: [Line]) -> List<Line> {
   rest
 }
 
-fn kernel_of(lines: [Line], part: Size) -> List<Line> {
+// Returns all that the lines with `part` have in common, and then what's left of them.
+fn kernel_of(lines: [Line], part: Size) -> (Line, List<Line>) {
   claim every count: Int {
-    if are_below(lines, count) { are_below(result, count) }
+    if are_below(lines, count) { are_below(result.1, count) }
   }
 
-  claim if appears_in(part, lines) { total_size(result) < total_size(lines) }
+  claim if appears_in(part, lines) { total_size(result.1) < total_size(lines) }
 
-  without_common(lines.filter(line => line.has(part)))
+  with_part = lines.filter(line => line.has(part))
+  (common_parts(with_part), without_common(with_part))
 }
 
 // The parts that are in several lines, beginning with those whose repeats weigh the most.

@@ -28,15 +28,39 @@ pub fn next_divisors(lines: [Line], weights: [i128]) -> List<Divisor> {
   self_contained = groups.self_contained(index)
   if not self_contained.is_empty() { return self_contained.map(divisor_for) }
 
-  candidates = groups.embedded(index, weights).first_items(groups_per_round).map(divisor_for)
-    + kernels.find(lines, weights).map(kernel => Divisor.plain(kernel))
-  scored = candidates.filter_map(divisor => (try weight_after(lines, divisor, weights), divisor))
-  (_, best) = scored.min_by(((weight_left, _)) => weight_left) else return []
+  var lightest: Choice? = none
+  for group in groups.embedded(index, weights).first_items(groups_per_round) {
+    keep_lighter(edit lightest, divisor_for(group), lines, weights)
+  }
+
+  for kernel in kernels.find(lines, weights) {
+    keep_lighter(edit lightest, :plain(kernel.written_out(lines)), lines, weights)
+  }
+
+  best = lightest?.divisor else return []
 
   // The divisor was chosen for what it saves once it's written only once, so its quotient is pulled
   // out in the same round, before another choice can split it up.
   quotient = divide_by(best, lines).quotient
   if quotient.size > 1 { [best, :plain(kernels.without_common(quotient))] } else { [best] }
+}
+
+// A divisor, and what the lines would weigh once it's pulled out.
+type Choice { divisor: Divisor, weight_left: i128 }
+
+spec fn is_choice_below(choice: Choice?, count: Int) -> Bool {
+  if choice is some(chosen) { chosen.divisor.is_below(count) } else { true }
+}
+
+// The earlier choice wins a tie.
+fn keep_lighter(edit choice: Choice?, take divisor: Divisor, lines: [Line], weights: [i128]) {
+  proved require are_below(lines, weights.size), divisor.is_below(weights.size)
+  proved require is_choice_below(choice, weights.size)
+  claim is_choice_below(choice, weights.size)
+
+  weight_left = weight_after(lines, divisor, weights) else return
+  if choice is some(chosen) and chosen.weight_left <= weight_left { return }
+  choice = Choice { divisor, weight_left }
 }
 
 // "At least one of" and "all of" read better as an "or" and an "and".
