@@ -107,11 +107,12 @@ fn grown(seed: Line, context: Line, candidates: [Size], known: Set<Line>) -> Lis
   for candidate in candidates {
     if not stubs.all(stub => is_absorbed(joined(context, stub + [candidate]), known)) { continue }
     members.push(candidate)
-    stubs = combinations(seed.size - 1, members)
 
     // A few short lines can absorb exponentially many combinations. A group that's mostly made of
-    // those saves nothing, so it isn't worth listing them.
-    if stubs.size > known.size { break }
+    // those saves nothing, so the next stubs are counted before they're listed.
+    stub_count = times(stubs.size, members.size) / (members.size - seed.size + 1)
+    if stub_count > known.size { break }
+    stubs = combinations(seed.size - 1, members)
   }
 
   members.sorted()
