@@ -2,15 +2,16 @@
 
 import ./division { Division }
 import ./lines {
-  Line, any_holds, are_below, is_below, is_true, mention_count, total_size, with_absorbed,
+  Line, any_holds, are_below, is_below, is_true, joined, mention_count, total_size, with_absorbed,
 }
 
 // Plain lines get nested in their turn, and a group is written as it is.
 pub type Divisor = plain(List<Line>) | group(Group)
 
-// At least `needed` of `members`, which are in ascending order. `absorbed` has any lines that would
-// help to spell the group out, but are missing because shorter ones absorb them.
-pub data Group { needed: Size, members: List<Size>, absorbed: List<Line> = [] }
+// At least `needed` of `members`, which are in ascending order. Some of the lines that spell it out
+// may be missing, because shorter ones absorb them. `absorbed_beside` then has the other parts that
+// those lines would share. They aren't kept, since they can far outnumber the table's.
+pub data Group { needed: Size, members: List<Size>, absorbed_beside: Line? = none }
 
 pub spec fn Divisor.holds(self, case: [Bool]) -> Bool {
   match self {
@@ -27,7 +28,8 @@ pub spec fn Divisor.is_below(self, count: Int) -> Bool {
 }
 
 pub spec fn Group.is_below(self, count: Int) -> Bool {
-  is_below(@members, count) and are_below(@absorbed, count)
+  is_below(@members, count)
+    and if @absorbed_beside is some(context) { is_below(context, count) } else { true }
 }
 
 // How many parts there are to nest in a divisor. A group has none, since it's written as it is.
@@ -53,10 +55,12 @@ pub fn divide_by(divisor: Divisor, lines: [Line]) -> Division {
 
   match divisor {
     :plain(divisor_lines) => division.divide(lines, divisor_lines)
-    :group(group) => division.divide(
-      with_absorbed(lines, group.absorbed),
-      combinations(group.needed, group.members),
-    )
+    :group(group) => {
+      spelled_out = combinations(group.needed, group.members)
+      context = group.absorbed_beside else return division.divide(lines, spelled_out)
+      completed = with_absorbed(lines, spelled_out.map(line => joined(context, line)))
+      division.divide(completed, spelled_out)
+    }
   }
 }
 

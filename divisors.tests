@@ -5,7 +5,7 @@ test "a group is spelled out as its combinations" {
 }
 
 test "a group's missing line is put back only if it really is absorbed" {
-  divisor: Divisor = :group(Group { needed: 2, members: [0, 1, 2], absorbed: [[0, 1, 9]] })
+  divisor: Divisor = :group(Group { needed: 2, members: [0, 1, 2], absorbed_beside: [9] })
   expect divide_by(divisor, [[0, 1], [0, 2, 9], [1, 2, 9]])
     == Division { quotient: [[9]], remainder: [[0, 1]] }
   expect divide_by(divisor, [[0, 2, 9], [1, 2, 9]])

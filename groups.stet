@@ -79,14 +79,15 @@ pub fn embedded(index: LineIndex, weights: [i128]) -> List<Group> {
 
       spelled_out = combinations(seed.size, members).map(each => joined(context, each))
       present = spelled_out.filter(each => known.has(each))
-      absorbed = spelled_out.filter(each => not known.has(each))
-      group = Group { needed: seed.size, members, absorbed }
       prove is_below(line, weights.size)
         and is_below(seed, weights.size)
         and is_below(context, weights.size)
       prove is_below(candidates, weights.size)
-      prove is_below(group.members, weights.size)
+      prove is_below(members, weights.size)
       prove are_below(spelled_out, weights.size)
+
+      absorbed_beside: Line? = if present.size < spelled_out.size { context } else { none }
+      group = Group { needed: seed.size, members, absorbed_beside }
       prove group.is_below(weights.size)
       covered.extend(present)
       edit total = covered_weights.get_or_insert(group, 0)
@@ -159,7 +160,7 @@ pub fn lone_two_of_four(lines: [Line]) -> Group? {
 
 spec fn is_drawn_from(found: Group?, lines: [Line]) -> Bool {
   if found is some(group) {
-    group.absorbed.is_empty() and every member in group.members { appears_in(member, lines) }
+    group.absorbed_beside is none and every member in group.members { appears_in(member, lines) }
   } else {
     true
   }

@@ -199,14 +199,14 @@ pub fn without_absorbed(lines: [Line]) -> List<Line> {
   kept
 }
 
-// Adds those of `extra` that the lines absorb, which changes nothing that they accept. The lines
-// have to be in order of size.
+// Adds those of `extra` that the lines absorb and don't have, which changes nothing that they
+// accept. The lines have to be in order of size.
 pub fn with_absorbed(lines: [Line], extra: [Line]) -> List<Line> {
   claim every case: List<Bool> { any_holds(result, case) == any_holds(lines, case) }
   claim every line in result { lines.has(line) or extra.has(line) }
 
   known = Set.of(lines)
-  lines + extra.filter(line => is_absorbed(line, known))
+  lines + extra.filter(line => not known.has(line) and is_absorbed(line, known))
 }
 
 // The cost of reading the lines, where `costs` has the cost of each part.

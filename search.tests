@@ -19,7 +19,7 @@ test "every divisor that's proposed is smaller than the lines" (seed: u64, costs
 
 test "a divisor is turned down if it doesn't go in, or would make the lines weigh more" {
   weights = List.filled(10, i128(1))
-  group: Divisor = :group(Group { needed: 2, members: [0, 1, 2], absorbed: [[0, 1, 9], [0, 2, 9]] })
+  group: Divisor = :group(Group { needed: 2, members: [0, 1, 2], absorbed_beside: [9] })
   expect weight_after([[0, 1], [0, 2, 9], [1, 2, 9]], group, weights) == 6
   expect weight_after([[0, 1], [0, 2], [1, 2, 9]], group, weights) is none
   expect weight_after([[0, 1], [2, 3]], :plain([[1], [3]]), weights) is none
