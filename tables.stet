@@ -153,13 +153,14 @@ pub spec fn is_shared<C: Equal>(condition: C, lines: [List<C>]) -> Bool {
   every line in lines { line.has(condition) }
 }
 
+// This doesn't use `text_of`, or a slip there would change the claims along with the code.
 pub spec fn has_same_text<C: Key + Shown>(lines: [List<C>]) -> Bool {
   any first: C {
     any second: C {
       is_used(first, lines)
         and is_used(second, lines)
         and first != second
-        and text_of(first) == text_of(second)
+        and "{first}" == "{second}"
     }
   }
 }
