@@ -45,12 +45,18 @@ To walk a `Rule` yourself, match on `:condition(c)`, `:all_of(parts)`, `:any_of(
 
 A condition can be any type that can be a Map's key and can be printed, such as a variant, a `data`
 record or a `Text`. Conditions are put in order by their text, so `factor` fails with `SameText` if
-two different ones print the same.
+two different ones print the same. Their texts are printed as they are, with no quotes, so avoid one
+that reads like a piece of a rule, such as "never".
 
 The search is greedy, so the rule is short but not always the cheapest possible. A table of 60 lines
-takes about 2 ms, and one of 1,000 lines under a second. Time grows roughly with the square of the
-size: random tables of 5,000 lines took from 1 to 10 seconds, in under 10 MB. Very long lines cost
-more: 1,000 lines of up to 1,000 conditions, which nest 2,000 levels deep, took 20 s and 180 MB.
+takes about 2 ms, and one of 1,000 short lines up to a second or two. Time grows roughly with the
+square of the size: random tables of 5,000 lines took up to 10 seconds, and 5,000 overlapping runs
+of ten conditions took 36 s. Very long lines cost more: 1,000 lines of up to 1,000 conditions, which
+nest 2,000 levels deep, took 20 s and 180 MB.
+
+Memory is usually a few hundred bytes for each condition in each line. It grows faster than that if
+short lines absorb most of a large group, or if lone groups (below) are nested many levels deep.
+Such tables took 23 MB for 5,000 lines, and 50 MB for 160 levels.
 
 ## When a group stays whole
 A lone "any two of these four" is never broken up for a rule that's no easier to read. Drop the
@@ -102,5 +108,7 @@ and that your code for those ends and doesn't panic.
   n² / 8 conditions, counting repeats, to nest n levels deep.
 - How long `factor` takes. The proof that it ends sets no limit, and the times above were measured
   by hand.
+- How much memory `factor` takes. Tables of six shapes are held to a megabyte, and a kilobyte more
+  for each condition in each line.
 - That `cost_of` is asked about each condition once at most.
-- The text of `outline()` and `"{rule}"`.
+- The text of `outline()` and `"{rule}"`, which has to read back as the same rule.
