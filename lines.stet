@@ -169,8 +169,10 @@ pub fn without_absorbed(lines: [Line]) -> List<Line> {
     invariant known.keys() == kept and is_shortest_first(kept)
     invariant every other in kept { by_size[..at].has(other) }
 
-    // Each line so far builds on one that was kept, and none of those is absorbed.
+    // Each line so far builds on one that was kept.
     invariant all_build_on(by_size[..at], kept)
+
+    // None of those is absorbed.
     invariant if are_standard {
       every other in kept { not only_adds_to(other, lines) }
     }
