@@ -1,42 +1,112 @@
 // A reviewer only sees a rule's text, and the proofs say nothing of that. So these read each way of
-// printing back into a rule, which has to be the one that was printed.
+// printing back into a rule, which has to be the one that was printed, whatever its conditions say.
 
 import factoring { Rule, factor }
 import random
 
 import ./nested_rules { lines_of, random_rule }
 
-fn drawn_rule(seed: u64) -> Rule<Int> {
+// What rules are printed with, and what could be mistaken for it.
+const words: List<Text> = ["always", "never", "and", "or", "all of", "any of", "at least 2 of"]
+
+const separators: List<Text> = [
+  " ", " and ", " or ", ",", ", ", "(", ")", ":", "- ", "\n- ", "\n  ",
+]
+
+const controls: List<Text> = ["\n", "\r", "\t", "\u{0}", "\u{1b}", "\u{7f}", "\u{85}"]
+const others: List<Text> = ["\"", "\\", "n", "x1b", "2", "é"]
+const scraps = words + separators + controls + others
+
+fn misleading_texts(seed: u64) -> List<Text> {
+  var rng = random.new(seed)
+  List.filled_by(11, _ => {
+    List.filled_by(rng.below(4), _ => scraps[rng.below(scraps.size)]).join("")
+  })
+}
+
+// A rule with up to 11 different conditions. Any that `texts` has no text for are numbers.
+fn drawn_rule(seed: u64, texts: [Text]) -> Rule<Text> {
   var rng = random.new(seed)
   conditions = List.filled_by(1 + rng.below(14), at => at % 11)
-  factor(lines_of(random_rule(conditions, edit rng)), _ => 1)
+  lines = lines_of(random_rule(conditions, edit rng))
+  factor<Text>(lines.map(line => line.map(at => texts.get(at) else "{at}")), _ => 1)
 }
 
 fn number(word: Str) -> Size { word.to_int() else panic("a number was expected") }
 
-fn read_outline(text: Str) -> Rule<Int> {
+fn next_char(edit rest: Str) -> Char { rest.next_char() else panic("a quote was left open") }
+
+// Reads what follows a backslash.
+fn read_escape(edit rest: Str) -> Char {
+  match next_char(edit rest) {
+    '"' => '"'
+    '\\' => '\\'
+    'n' => '\n'
+    'r' => '\r'
+    't' => '\t'
+    'x' => {
+      digits = "{next_char(edit rest)}{next_char(edit rest)}"
+      Char(u8(digits.parse_digits(16) else panic("two digits were expected")))
+    }
+    else => panic("an escape was expected")
+  }
+}
+
+// Reads what follows an opening quote, up to and including the closing one.
+fn read_quoted(edit rest: Str) -> Text {
+  var text = ""
+  loop {
+    char = next_char(edit rest)
+    if char == '"' { return text }
+    text.push_char(if char == '\\' { read_escape(edit rest) } else { char })
+  }
+}
+
+fn read_condition(printed: Str) -> Rule<Text> {
+  // A reader can't see an empty text, a space at either end, or a control character.
+  expect not printed.is_empty() and printed == printed.trim()
+  expect printed.bytes.all(byte => byte >= 0x20 and byte != 0x7f)
+
+  var rest = printed.strip_prefix("\"") else return :condition(printed)
+  text = read_quoted(edit rest)
+  expect rest == ""
+  :condition(text)
+}
+
+fn read_outline(text: Str) -> Rule<Text> {
+  if text == "always" { return :all_of([]) }
+  if text == "never" { return :any_of([]) }
+
   pieces = text.split_text("\n- ").list()
   parts = pieces[1..].map(item => read_outline(item.replace("\n  ", "\n")))
   match pieces[0].words().list() {
     ["all", "of:"] => :all_of(parts)
     ["any", "of:"] => :any_of(parts)
     ["at", "least", needed, "of:"] => :at_least(number(needed), parts)
-    else => :condition(number(text))
+    else => read_condition(text)
   }
 }
 
-// Splits at each `separator` that's outside all parentheses.
+// Splits at each `separator` that's outside all parentheses and quotes.
 fn split_outside(text: Str, separator: Str) -> List<Text> {
-  var pieces = List<Text>(), piece = ""
-  for each in text.split_text(separator) {
-    piece.add(each)
-    if piece.count("(") == piece.count(")") {
-      pieces.push(replace(edit piece, ""))
-    } else {
-      piece.add(separator)
+  var pieces = List<Text>(), start = 0, rest = text, depth = 0
+  while not rest.is_empty() {
+    if depth == 0 and rest.strip_prefix(separator) is some(after) {
+      pieces.push(text[start..text.size - rest.size])
+      start = text.size - after.size
+      rest = after
+      continue
+    }
+
+    match next_char(edit rest) {
+      '(' => depth += 1
+      ')' => depth -= 1
+      '"' => _ = read_quoted(edit rest)
+      else => {}
     }
   }
 
+  pieces.push(text[start..])
   pieces
 }
 
@@ -44,7 +114,10 @@ fn unwrapped(text: Str) -> Str {
   text.strip_prefix("(")?.strip_suffix(")") else panic("parentheses were expected")
 }
 
-fn read_line(text: Str) -> Rule<Int> {
+fn read_line(text: Str) -> Rule<Text> {
+  if text == "always" { return :all_of([]) }
+  if text == "never" { return :any_of([]) }
+
   (factors, sides) = (split_outside(text, " and "), split_outside(text, " or "))
 
   // Nobody should have to know which binds tighter.
@@ -52,19 +125,36 @@ fn read_line(text: Str) -> Rule<Int> {
   if factors.size > 1 { return :all_of(factors.map(part => read_line(part))) }
   if sides.size > 1 { return :any_of(sides.map(part => read_line(part))) }
   if text.starts_with("(") { return read_line(unwrapped(text)) }
+  if not text.ends_with(")") { return read_condition(text) }
 
-  group = text.strip_prefix("at least ") else return :condition(number(text))
+  group = text.strip_prefix("at least ") else panic("a group was expected")
   (needed, rest) = group.cut_text(" of ")
   members = split_outside(unwrapped(rest else panic("members were expected")), ", ")
   :at_least(number(needed), members.map(member => read_line(member)))
 }
 
-test "an outline reads back as its rule" (seed: u64) {
-  rule = drawn_rule(seed)
-  expect read_outline(rule.outline()) == rule
+test "an outline reads back as its rule" (seed: u64, generated: List<Text>) {
+  for texts in [List<Text>(), generated, misleading_texts(seed)] {
+    rule = drawn_rule(seed, texts)
+    expect read_outline(rule.outline()) == rule
+  }
 }
 
-test "a rule on one line reads back as itself" (seed: u64) {
-  rule = drawn_rule(seed)
-  expect read_line("{rule}") == rule
+test "a rule on one line reads back as itself" (seed: u64, generated: List<Text>) {
+  for texts in [List<Text>(), generated, misleading_texts(seed)] {
+    rule = drawn_rule(seed, texts)
+    expect read_line("{rule}") == rule
+  }
+}
+
+test "any text of up to two scraps reads back, alone and in each place in a group" {
+  pairs = scraps.flat_map(first => scraps.map(second => first + second))
+  for text in pairs + scraps + [""] {
+    alone: Rule<Text> = :condition(text)
+    parts = List.filled(3, alone)
+    for rule in [alone, :all_of(parts), :any_of(parts), :at_least(2, parts)] {
+      expect read_outline(rule.outline()) == rule
+      expect read_line("{rule}") == rule
+    }
+  }
 }
