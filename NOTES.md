@@ -11,10 +11,6 @@
 - **Should an absorbed line be able to get a table refused?** It can, if one of its conditions has
   the same text as a different one. That's likely a mistake in the table, so it's reported, and rule
   5 is only about the rules that are returned.
-- **Should a condition's text be quoted if it could pass for a piece of a rule?** It's printed as it
-  is. So a condition called "never" prints just as the rule that accepts nothing does, and in an
-  outline, a text with the lines "any of:", "- b" and "- c" looks just like that group. Quoting such
-  texts would change the printed forms, and refusing them would turn away tables that work today.
 - **Should rule 6 cover other groups?** Larger groups and tables with several were left out of it on
   purpose. But it also leaves out "any two of three", "any three of four", and an "any two of four"
   whose lines need a condition that others don't. So the lines `ab ac bc av bvx cvx` cost 9 with no
@@ -34,6 +30,8 @@
    - The rule never costs more than the plain answer. It breaks up the group only if it's cheaper,
      or costs the same and names fewer conditions, each counted as often as it appears.
 7. `factor` always ends, and only panics if it runs out of memory or stack, or a total overflows.
+8. Whatever my conditions' texts are, each printed form of a returned rule reads back as that rule
+   and no other, with every text exactly as it was.
 
 ## Other rules
 - No lines give the rule "never", which is an empty `any_of`. An empty line gives "always", which is

@@ -34,7 +34,7 @@ demo/main.stet is a larger program, whose conditions have their own wording and 
 | Call | What it does |
 |-|-|
 | `factor(lines, cost_of)` | Returns a `Rule`. `cost_of` gives each condition's reading cost, as a `u32`. |
-| `rule.outline()` | The rule as an indented list. Prefer it if a condition's text has "and", "or" or a comma. |
+| `rule.outline()` | The rule as an indented list. Each condition takes one line. |
 | `"{rule}"` | The rule on one line. |
 | `rule.accepts(holds)` | Whether the rule accepts the case in which `holds` says which conditions are true. |
 | `rule.cost(cost_of)` | The sum of the conditions' costs, each counted as often as it appears. |
@@ -44,9 +44,8 @@ To walk a `Rule` yourself, match on `:condition(c)`, `:all_of(parts)`, `:any_of(
 `:at_least(needed, parts)`.
 
 A condition can be any type that can be a Map's key and can be printed, such as a variant, a `data`
-record or a `Text`. Conditions are put in order by their text, so `factor` fails with `SameText` if
-two different ones print the same. Their texts are printed as they are, with no quotes, so avoid one
-that reads like a piece of a rule, such as "never".
+record or a `Text`. Conditions are put in order by their own text, before any quoting, so `factor`
+fails with `SameText` if two different ones have the same text.
 
 The search is greedy, so the rule is short but not always the cheapest possible. A table of 60 lines
 takes about 2 ms, and one of 1,000 short lines up to a second or two. Time grows roughly with the
@@ -57,6 +56,26 @@ nest 2,000 levels deep, took 20 s and 180 MB.
 Memory is usually a few hundred bytes for each condition in each line. It grows faster than that if
 short lines absorb most of a large group, or if lone groups (below) are nested many levels deep.
 Such tables took 23 MB for 5,000 lines, and 50 MB for 160 levels.
+
+## When a text is quoted
+A condition's text is quoted where it could pass for part of the rule, or for another text, as in
+`"citizen or resident" and over 18`. Both printed forms quote a text that:
+- is empty, or is exactly `always` or `never`;
+- begins with a space or a double quote;
+- ends with a space or a colon; or
+- has a control character, which here means U+0000 to U+001F, or U+007F.
+
+The one-line form also quotes a text that has:
+- a comma, a parenthesis or a double quote anywhere; or
+- the word `and`, `or` or `and/or`, in any mix of capital and small letters. A word is what stands
+  between spaces or the ends of the text.
+
+Every other text prints as it is. All this also goes for a rule that's a single condition, and for
+one that you build by hand.
+
+Inside the quotes, a double quote is written `\"`, a backslash `\\`, a line feed `\n`, a carriage
+return `\r` and a tab `\t`. Any other control character is `\x` and two small hexadecimal digits, as
+in `\x1b`. All else is left as it is.
 
 ## When a group stays whole
 A lone "any two of these four" is never broken up for a rule that's no easier to read. Drop the
@@ -111,4 +130,5 @@ and that your code for those ends and doesn't panic.
 - How much memory `factor` takes. Tables of six shapes are held to a megabyte, and a kilobyte more
   for each condition in each line.
 - That `cost_of` is asked about each condition once at most.
-- The text of `outline()` and `"{rule}"`, which has to read back as the same rule.
+- The text of `outline()` and `"{rule}"`, which has to read back as the same rule whatever its
+  conditions' texts are.

@@ -1,5 +1,7 @@
 // The nested rule: what it accepts, what it costs to read, and how it's shown.
 
+import ./quoting
+
 // A nested rule over conditions of type C. An empty all_of always holds, and an empty any_of never
 // does.
 pub type Rule<C: Owned> =
@@ -102,7 +104,7 @@ pub Rule<C: Owned + Shown> is Shown {
 
 fn one_line<C: Owned + Shown>(rule: Rule<C>) -> Text {
   match rule {
-    :condition(condition) => "{condition}"
+    :condition(condition) => quoting.for_one_line("{condition}")
     :all_of([]) => "always"
     :any_of([]) => "never"
     :all_of(parts) => parts.map(operand).join(" and ")
@@ -119,13 +121,13 @@ fn operand<C: Owned + Shown>(rule: Rule<C>) -> Text {
   }
 }
 
-// The rule as an indented list with an item for each condition. It has no final newline.
+// The rule as an indented list with a line for each condition. It has no final newline.
 pub fn Rule.outline<C: Owned + Shown>(self) -> Text {
   claim terminates
   claim never panics except ["deep recursion"]
 
   match self {
-    :condition(condition) => "{condition}"
+    :condition(condition) => quoting.for_outline("{condition}")
     :all_of([]) => "always"
     :any_of([]) => "never"
     :all_of(parts) => "all of:{items(parts)}"

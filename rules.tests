@@ -36,7 +36,7 @@ test "a rule is shown as an outline" {
 
 test "a condition of several lines stays inside its item" {
   rule: Rule<Text> = :any_of([is_true("a\nb"), is_true("c")])
-  expect rule.outline() == "any of:\n- a\n  b\n- c"
+  expect rule.outline() == "any of:\n- \"a\\nb\"\n- c"
 }
 
 test "empty groups are always and never" {

@@ -141,7 +141,7 @@ type Check = member | age_over(Int)
 
 test "conditions can be cases of the user's own variant" {
   rule = factor<Check>([[:member, :age_over(65)], [:age_over(18), :member]], _ => 1)
-  expect "{rule}" == "member and (age_over(18) or age_over(65))"
+  expect "{rule}" == `member and ("age_over(18)" or "age_over(65)")`
 }
 
 data Minimum { field: Text, value: Int }

@@ -75,7 +75,7 @@ test "the same holds of any texts" (lines: List<List<Text>>) {
 
 test "a shorter part has fewer conditions, whatever they cost and however long their texts are" {
   lines: List<List<Text>> = [["a", "b"], ["the dearest and longest"]]
-  expect "{factor(lines, name => u32(name.size))}" == "the dearest and longest or (a and b)"
+  expect "{factor(lines, name => u32(name.size))}" == `"the dearest and longest" or (a and b)`
 }
 
 test "parts that begin with the same condition go by the next one" {
