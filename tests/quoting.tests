@@ -1,6 +1,6 @@
 // When a condition's text is quoted, and how.
 
-import factoring { Rule, factor }
+import factoring { Rule, SameText, factor }
 
 fn rule_for(lines: [List<Text>]) -> Rule<Text> { factor(lines, _ => 1) }
 
@@ -46,4 +46,53 @@ test "a heading and a control character are quoted, and a backslash alone isn't"
   rule = rule_for([["any of:"], [`b\c`], ["é\u{1b}"]])
   expect "{rule}" == `"any of:" or b\c or "é\x1b"`
   expect rule.outline().split('\n').list() == ["any of:", `- "any of:"`, `- b\c`, `- "é\x1b"`]
+}
+
+// How a rule that's built by hand from one condition prints, on one line and as an outline.
+fn both_forms(text: Str) -> (Text, Text) {
+  rule: Rule<Text> = :condition(text)
+  ("{rule}", rule.outline())
+}
+
+test "texts that both forms quote" {
+  text = each("", "always", "never", " ", " a", "a ", ":", "a:")
+  expect both_forms(text) == ("\"{text}\"", "\"{text}\"")
+}
+
+test "texts that only the one-line form quotes" {
+  text = each("a,b", "(a", "a)", "and", "Or", "aND/oR", "AND a", "a or", "a  and/or  b")
+  expect both_forms(text) == ("\"{text}\"", "{text}")
+}
+
+test "texts that only come close to needing quotes print as they are" {
+  keywords: List<Text> = ["Always", "NEVER", "never late", "at least 2 of", "any of"]
+  joining_words: List<Text> = ["band", "andor", "or/and", "and/", "or.", "a\u{a0}or\u{a0}b"]
+  marks: List<Text> = [":a", "a: b", "a  b", "- a", "'a'", "[a]", `\n`, "\u{a0}", "\u{2028}"]
+  for text in keywords + joining_words + marks { expect both_forms(text) == (text, text) }
+}
+
+test "both forms escape a text in the same way" {
+  printed = `"\"\\\n\r\t\x00\x1f\x7f'{é` + "\u{85}\u{2028}😀\""
+  expect both_forms("\"\\\n\r\t\u{0}\u{1f}\u{7f}'\{é\u{85}\u{2028}😀") == (printed, printed)
+}
+
+test "the control characters are U+0000 to U+001F, and U+007F" {
+  quoted_codes = List.filled_by(256, code => code).filter(code => {
+    text = "a{Char(u8(code))}b"
+    both_forms(text).1 != text
+  })
+
+  expect quoted_codes == List.filled_by(0x20, code => code) + [0x7f]
+}
+
+data Cell { text: Text, row: Int }
+
+Cell is Shown {
+  fn text(self) -> Text { @text }
+}
+
+test "a refusal goes by a condition's own text" {
+  line = [Cell { text: "a, b\n", row: 1 }, Cell { text: "a, b\n", row: 2 }].list()
+  expect factor([line], _ => 1) fails SameText { text: "a, b\n" }
+  expect "{rule_for([["never", `"never"`]])}" == `"\"never\"" and "never"`
 }
