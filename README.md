@@ -104,6 +104,7 @@ If those have a lone group in their turn, each such level adds another search.
   refused, as below.
 - `factor` fails exactly when two different conditions in the lines have the same text.
 - `accepts`, `cost` and `conditions` give the answers that those statements are about.
+- The one-line form never has a line feed or any other control character, as defined above.
 - `factor`, those three calls and both ways of printing a rule always end. For `factor`, that rests
   on checks that run on every call: a divisor or a lone group is passed over unless it leaves less
   to nest.
@@ -131,4 +132,5 @@ and that your code for those ends and doesn't panic.
   for each condition in each line.
 - That `cost_of` is asked about each condition once at most.
 - The text of `outline()` and `"{rule}"`, which has to read back as the same rule whatever its
-  conditions' texts are.
+  conditions' texts are. That includes which texts are quoted and how, and that each condition takes
+  one line of the outline.

@@ -1,10 +1,19 @@
 // Quotes a condition's text where it could pass for part of the printed rule, or for another text.
 
+// This doesn't use `is_control`, or a slip there would change the claims along with the code.
+pub spec fn has_no_controls(text: [u8]) -> Bool {
+  every byte in text { byte >= 0x20 and byte != 0x7f }
+}
+
 pub fn for_outline(text: Str) -> Text {
+  claim has_no_controls(result)
+
   if misleads_anywhere(text) { quoted(text) } else { text }
 }
 
 pub fn for_one_line(text: Str) -> Text {
+  claim has_no_controls(result)
+
   if misleads_anywhere(text) or misleads_on_one_line(text) { quoted(text) } else { text }
 }
 
@@ -25,9 +34,15 @@ fn misleads_on_one_line(text: Str) -> Bool {
 // `Str.has_controls` won't do, since it also counts U+0080 to U+009F.
 fn is_control(char: Char) -> Bool { char is '\u{0}'..='\u{1f}' | '\u{7f}' }
 
-fn quoted(text: Str) -> Text { "\"{text.char_list().map(escaped).join("")}\"" }
+fn quoted(text: Str) -> Text {
+  claim has_no_controls(result)
+
+  "\"{text.char_list().map(escaped).join("")}\""
+}
 
 fn escaped(char: Char) -> Text {
+  claim has_no_controls(result)
+
   match char {
     '"' => `\"`
     '\\' => `\\`

@@ -1,6 +1,6 @@
 // The nested rule: what it accepts, what it costs to read, and how it's shown.
 
-import ./quoting
+import ./quoting { has_no_controls }
 
 // A nested rule over conditions of type C. An empty all_of always holds, and an empty any_of never
 // does.
@@ -95,6 +95,7 @@ pub fn Rule.conditions<C: Copy + Owned>(self) -> List<C> {
 // The rule on one line, as in `member and (adult or at least 2 of (a, b, c))`.
 pub Rule<C: Owned + Shown> is Shown {
   fn text(self) -> Text {
+    claim has_no_controls(result)  // So no text can start a second line.
     claim terminates
     claim never panics except ["deep recursion"]
 
@@ -103,6 +104,8 @@ pub Rule<C: Owned + Shown> is Shown {
 }
 
 fn one_line<C: Owned + Shown>(rule: Rule<C>) -> Text {
+  claim has_no_controls(result)
+
   match rule {
     :condition(condition) => quoting.for_one_line("{condition}")
     :all_of([]) => "always"
@@ -115,6 +118,8 @@ fn one_line<C: Owned + Shown>(rule: Rule<C>) -> Text {
 
 // A nested "and" or "or" always gets parentheses, so a reviewer needn't know which binds tighter.
 fn operand<C: Owned + Shown>(rule: Rule<C>) -> Text {
+  claim has_no_controls(result)
+
   match rule {
     :all_of(parts) | :any_of(parts) if parts.size > 1 => "({one_line(rule)})"
     else => one_line(rule)
