@@ -1,20 +1,7 @@
 # Notes
 
 ## Open questions
-- **Do "and", "or" and "at least" cost anything to read?** SPEC.md gives costs only to conditions,
-  so they're free. A rule costs the sum of its conditions, each counted as often as it appears.
-- **Is the nested rule meant to be the cheapest possible?** SPEC.md asks only that it's never dearer
-  than the lines, and finding the cheapest is NP-hard. So the search is greedy, and only rule 6
-  promises more.
-- **Can conditions depend on each other?** Each is taken as an independent yes or no. The package
-  doesn't know that "over 65" implies "over 18", or that "not a member" is the opposite of "member".
-- **Should an absorbed line be able to get a table refused?** It can, if one of its conditions has
-  the same text as a different one. That's likely a mistake in the table, so it's reported, and rule
-  5 is only about the rules that are returned.
-- **Should rule 6 cover other groups?** Larger groups and tables with several were left out of it on
-  purpose. But it also leaves out "any two of three", "any three of four", and an "any two of four"
-  whose lines need a condition that others don't. So the lines `ab ac bc av bvx cvx` cost 9 with no
-  group, and would cost 8 with it. Covering those would take another search for each group.
+None.
 
 ## Rules that must always hold
 1. The nested rule accepts exactly the cases that my lines accept.

@@ -37,7 +37,7 @@ demo/main.stet is a larger program, whose conditions have their own wording and 
 | `rule.outline()` | The rule as an indented list. Each condition takes one line. |
 | `"{rule}"` | The rule on one line. |
 | `rule.accepts(holds)` | Whether the rule accepts the case in which `holds` says which conditions are true. |
-| `rule.cost(cost_of)` | The sum of the conditions' costs, each counted as often as it appears. |
+| `rule.cost(cost_of)` | The sum of the conditions' costs, each counted as often as it appears. "And", "or" and "at least" cost nothing. |
 | `rule.conditions()` | The conditions in reading order, with any repeats. |
 
 To walk a `Rule` yourself, match on `:condition(c)`, `:all_of(parts)`, `:any_of(parts)` and
@@ -45,7 +45,9 @@ To walk a `Rule` yourself, match on `:condition(c)`, `:all_of(parts)`, `:any_of(
 
 A condition can be any type that can be a Map's key and can be printed, such as a variant, a `data`
 record or a `Text`. Conditions are put in order by their own text, before any quoting, so `factor`
-fails with `SameText` if two different ones have the same text.
+fails with `SameText` if two different ones have the same text, even if one is only in an absorbed
+line. Each is taken as an independent yes or no: the package never guesses that "over 65" implies
+"over 18", or that "not a member" is the opposite of "member".
 
 The search is greedy, so the rule is short but not always the cheapest possible. A table of 60 lines
 takes about 2 ms, and one of 1,000 short lines up to a second or two. Time grows roughly with the
