@@ -37,7 +37,9 @@ fn is_control(char: Char) -> Bool { char is '\u{0}'..='\u{1f}' | '\u{7f}' }
 fn quoted(text: Str) -> Text {
   claim has_no_controls(result)
 
-  "\"{text.char_list().map(escaped).join("")}\""
+  var inside = ""
+  for char in text.chars { inside.add(escaped(char)) }
+  "\"{inside}\""
 }
 
 fn escaped(char: Char) -> Text {
