@@ -1,7 +1,10 @@
 # Notes
 
 ## Open questions
-None.
+- **May quoting reorder conditions that are themselves rules?** If a condition is a `Rule`, or prints
+  one, its own text has that rule's quotes in it, and both the order and a refusal go by that text.
+  So a rule that prints as `"z or y"` comes before one that prints as `a`. Ignoring those quotes
+  would mean no longer going by a condition's own text, so they count.
 
 ## Rules that must always hold
 1. The nested rule accepts exactly the cases that my lines accept.
