@@ -3,6 +3,7 @@
 pub module
 
 import ./building { price_at }
+import ./facts { check_facts }
 import ./lines { only_adds_to }
 import ./nesting
 import ./rules { is_met_in, mentions }
@@ -10,7 +11,10 @@ import ./tables { is_shared, is_used, some_line_holds }
 import ./weighing
 
 pub type Rule<C: Owned> = rules.Rule<C>
+pub type Fact<C: Owned> = facts.Fact<C>
 pub type SameText = tables.SameText
+pub type ShortFact = facts.ShortFact
+pub type ListedTwice = facts.ListedTwice
 
 // Returns a nested rule that accepts a case exactly when all the conditions of some line hold.
 // `cost_of` says how much each condition costs to read, and is called once for each at most.
@@ -89,4 +93,14 @@ pub fn factor<C: Key + Copy + Owned + Shown>(lines: [List<C>], cost_of: fn(C) ->
     number => price_at(number, prices),
   )
   rule
+}
+
+// Like `factor`, but the rule only has to agree with the lines on the cases that keep every fact.
+pub fn factor_with_facts<C: Key + Copy + Owned + Shown>(
+  lines: [List<C>],
+  facts: [Fact<C>],
+  cost_of: fn(C) -> u32,
+) -> Rule<C> fails SameText | ShortFact | ListedTwice {
+  check_facts(facts, lines)
+  factor(lines, cost_of)
 }

@@ -55,7 +55,7 @@ pub fn table_of<C: Key + Copy + Owned + Shown>(lines: [List<C>]) -> Table<C> fai
 }
 
 // Lists each condition once. They're ordered by their text, since a variant has no `<`.
-fn in_text_order<C: Key + Copy + Owned + Shown>(lines: [List<C>]) -> List<C> fails SameText {
+pub fn in_text_order<C: Key + Copy + Owned + Shown>(lines: [List<C>]) -> List<C> fails SameText {
   claim if succeeds { is_in_text_order(result) }
   claim if succeeds {
     every condition: C { result.has(condition) == is_used(condition, lines) }
