@@ -14,6 +14,11 @@ pub spec fn price_at(number: Int, prices: [u32]) -> Int {
   if 0 <= number < prices.size { prices[number] } else { 0 }
 }
 
+// "Always" or "never".
+pub fn constant(holds: Bool) -> Rule<Size> {
+  if holds { :all_of([]) } else { :any_of([]) }
+}
+
 // Joins parts by "and", without an "and" inside another or a group of one.
 pub fn all_of<C: Equal + Copy + Owned>(parts: [Rule<C>]) -> Rule<C> {
   claim every case: List<C> {
@@ -116,6 +121,26 @@ pub spec fn are_labels<C: Equal>(labels: [C], numbers: [Size], conditions: [C]) 
 // `numbers` has the positions of just those conditions that are true in `case`.
 pub spec fn is_same_case<C: Equal>(numbers: [Size], case: [C], conditions: [C]) -> Bool {
   every number, condition in conditions { numbers.has(number) == case.has(condition) }
+}
+
+// Puts a rule in the place of each condition, and leaves the groups as they are.
+pub fn substituted<C: Copy + Owned>(rule: Rule<C>, stand_in: fn(C) -> Rule<Size>) -> Rule<Size> {
+  match rule {
+    :condition(condition) => stand_in(condition)
+    :all_of(parts) => :all_of(substituted_parts(parts, stand_in))
+    :any_of(parts) => :any_of(substituted_parts(parts, stand_in))
+    :at_least(needed, parts) => :at_least(needed, substituted_parts(parts, stand_in))
+  }
+}
+
+fn substituted_parts<C: Copy + Owned>(
+  parts: [Rule<C>],
+  stand_in: fn(C) -> Rule<Size>,
+) -> List<Rule<Size>> {
+  var done = List<Rule<Size>>()
+  for part in parts { done.push(substituted(part, stand_in)) }
+
+  done
 }
 
 // Puts each group's short parts first.

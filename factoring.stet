@@ -3,11 +3,12 @@
 pub module
 
 import ./building { price_at }
-import ./facts { check_facts }
+import ./facts { check_facts, index_of, listed }
 import ./lines { only_adds_to }
 import ./nesting
 import ./rules { is_met_in, mentions }
 import ./tables { is_shared, is_used, some_line_holds }
+import ./tidying
 import ./weighing
 
 pub type Rule<C: Owned> = rules.Rule<C>
@@ -102,5 +103,17 @@ pub fn factor_with_facts<C: Key + Copy + Owned + Shown>(
   cost_of: fn(C) -> u32,
 ) -> Rule<C> fails SameText | ShortFact | ListedTwice {
   check_facts(facts, lines)
-  factor(lines, cost_of)
+  kept = tables.drop_absorbed(lines)
+  lists = facts.map(fact => listed(fact))
+  used = tables.in_text_order(kept)
+  costs = Map.of(used, condition => (condition, cost_of(condition)))
+
+  plain = factor(kept, condition => costs[condition])
+  if not lists.flatten().any(condition => costs.has(condition)) { return plain }
+
+  conditions = tables.in_text_order(kept + lists)
+  positions = tables.positions_of(conditions)
+  numbered = building.substituted(plain, condition => :condition(positions[condition]))
+  tidy = tidying.tidied(numbered, index_of(facts, conditions))
+  building.labeled(building.in_reading_order(tidy), conditions)
 }

@@ -1,5 +1,6 @@
 // What the user can say about their conditions, and when that's refused.
 
+import ./fact_index { FactIndex }
 import ./tables { SameText, has_same_text }
 
 // Exactly one of a column's values holds. A scale's steps go from lowest to highest, and each
@@ -38,4 +39,17 @@ pub fn listed<C: Copy + Owned>(fact: Fact<C>) -> List<C> {
   match fact {
     :column(conditions) | :scale(conditions) => conditions
   }
+}
+
+// Numbers the facts by their conditions' positions. The index doesn't depend on the order of the
+// facts, or of a column's values.
+pub fn index_of<C: Key + Copy + Owned>(facts: [Fact<C>], conditions: [C]) -> FactIndex {
+  columns = facts.filter_map(fact => if fact is :column(values) { copy values } else { none })
+  scales = facts.filter_map(fact => if fact is :scale(steps) { steps } else { none })
+  positions = tables.positions_of(conditions)
+  FactIndex.new(
+    tables.numbered(columns, conditions),
+    tables.ascending(scales.map(steps => steps.map(step => positions[step]))),
+    conditions.size,
+  )
 }

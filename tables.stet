@@ -82,7 +82,7 @@ fn distinct<C: Key + Copy + Owned>(lines: [List<C>]) -> List<C> {
 fn text_of<C: Shown>(condition: C) -> Text { "{condition}" }
 
 // Replaces each condition by its position in `conditions`, and leaves out those that aren't there.
-fn numbered<C: Key + Copy + Owned>(lines: [List<C>], conditions: [C]) -> List<Line> {
+pub fn numbered<C: Key + Copy + Owned>(lines: [List<C>], conditions: [C]) -> List<Line> {
   proved require conditions.all_distinct(condition => condition)
   claim are_numbered(result, lines, conditions)
 
@@ -101,7 +101,7 @@ fn numbered_line<C: Key + Copy + Owned>(
   ascending(line.filter_map(condition => positions.get(condition)))
 }
 
-fn positions_of<C: Key + Copy + Owned>(conditions: [C]) -> Map<C, Size> {
+pub fn positions_of<C: Key + Copy + Owned>(conditions: [C]) -> Map<C, Size> {
   proved require conditions.all_distinct(condition => condition)
   claim are_positions(result, conditions)
 
@@ -110,7 +110,7 @@ fn positions_of<C: Key + Copy + Owned>(conditions: [C]) -> Map<C, Size> {
   positions
 }
 
-fn ascending<T: Ordered>(take items: List<T>) -> List<T> {
+pub fn ascending<T: Ordered>(take items: List<T>) -> List<T> {
   claim is_ascending(result)
   claim every item in result { (old items).has(item) }
   claim every item in old items { result.has(item) }

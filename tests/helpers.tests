@@ -43,7 +43,7 @@ pub fn check_promises(lines: [List<Char>], cost_of: fn(Char) -> u32) {
 }
 
 // No group is too small to need, repeats its parent's word, or is an "and" or an "or" in disguise.
-fn is_tidy(rule: Rule<Char>) -> Bool {
+pub fn is_tidy(rule: Rule<Char>) -> Bool {
   match rule {
     :condition(_) => true
     :all_of(parts) => parts.size > 1 and parts.all(part => part is not :all_of(_) and is_tidy(part))

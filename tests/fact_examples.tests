@@ -1,0 +1,47 @@
+// The exact rules that some tables come back as with facts.
+
+import factoring { Fact, factor, factor_with_facts }
+
+const facts: List<Fact<Text>> = [
+  :column(["basic", "plus", "pro"]),
+  :column(["eu", "uk", "us"]),
+  :column(["annual", "monthly"]),
+  :scale(["over 18", "over 21", "over 65"]),
+]
+
+// "a, b; c" stands for the lines "a and b" and "c".
+fn lines_in(table: Str) -> List<List<Text>> {
+  table.split(';').map(line => line.split(',').map(name => "{name.trim()}"))
+}
+
+fn with_facts(table: Str) -> Text { "{factor_with_facts(lines_in(table), facts, _ => 1)}" }
+
+fn without_facts(table: Str) -> Text { "{factor(lines_in(table), _ => 1)}" }
+
+test "a column is left out only if every value is accepted" {
+  expect with_facts("basic, member; plus, member") == "member and (basic or plus)"
+  expect with_facts("basic, member; plus, member; pro, member") == "member"
+  expect with_facts("annual; monthly") == "always"
+}
+
+test "a line with two values of a column accepts nothing" {
+  expect with_facts("basic, pro, coupon; plus, eu") == "eu and plus"
+  expect with_facts("basic, pro, coupon") == "never"
+}
+
+test "a dead line can still complete a product" {
+  table = "basic, pro; basic, trial; staff, pro; staff, trial"
+  expect with_facts(table) == "(basic or staff) and (pro or trial)"
+  expect with_facts(table) == without_facts(table)
+}
+
+test "a lower step stays unless leaving it out is cheaper" {
+  table = "over 18, over 65, pension; over 18, job"
+  expect with_facts(table) == "over 18 and (job or (over 65 and pension))"
+  expect with_facts(table) == without_facts(table)
+  expect with_facts("{table}, over 65") == "over 65 and (job or pension)"
+}
+
+test "an or keeps the lowest of its steps" {
+  expect with_facts("over 65, job; over 21, job; staff, job") == "job and (over 21 or staff)"
+}
