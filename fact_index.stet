@@ -5,6 +5,9 @@ import ./lines { Line }
 // Where the facts list a condition.
 type Place = nowhere | value_of(Size) | step_of(Size, Size)
 
+// What a line's possible cases say of a condition.
+pub type Standing = implied | not_implied
+
 pub type FactIndex { columns: List<Line>, scales: List<List<Size>>, places: List<Place> }
 
 // There are `count` conditions.
@@ -45,4 +48,18 @@ pub fn FactIndex.has_clash(self, conditions: [Size]) -> Bool {
 // Whether `conditions` has every value of some column.
 pub fn FactIndex.has_whole_column(self, conditions: [Size]) -> Bool {
   @columns.any(values => values.all(value => conditions.has(value)))
+}
+
+// The standing of every condition in the cases that `line` accepts.
+pub fn FactIndex.standings_given(self, line: Line) -> List<Standing> {
+  var standings = List.filled(@places.size, Standing.not_implied)
+  for number in line {
+    if @places[number] is :step_of(scale, height) {
+      for lower in @scales[scale][..height] { standings[lower] = :implied }
+    }
+
+    standings[number] = :implied
+  }
+
+  standings
 }

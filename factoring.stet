@@ -7,6 +7,7 @@ import ./facts { check_facts, index_of, listed }
 import ./lines { only_adds_to }
 import ./nesting
 import ./rules { is_met_in, mentions }
+import ./shortening
 import ./tables { is_shared, is_used, some_line_holds }
 import ./tidying
 import ./weighing
@@ -114,6 +115,8 @@ pub fn factor_with_facts<C: Key + Copy + Owned + Shown>(
   conditions = tables.in_text_order(kept + lists)
   positions = tables.positions_of(conditions)
   numbered = building.substituted(plain, condition => :condition(positions[condition]))
-  tidy = tidying.tidied(numbered, index_of(facts, conditions))
+  index = index_of(facts, conditions)
+  live = shortening.live_lines(tables.numbered(kept, conditions), index)
+  tidy = tidying.tidied(shortening.without_dead_conditions(numbered, live), index)
   building.labeled(building.in_reading_order(tidy), conditions)
 }

@@ -45,3 +45,13 @@ test "a lower step stays unless leaving it out is cheaper" {
 test "an or keeps the lowest of its steps" {
   expect with_facts("over 65, job; over 21, job; staff, job") == "job and (over 21 or staff)"
 }
+
+test "a line is dead if another accepts all its cases from a lower step" {
+  expect with_facts("over 18, over 65, pension; over 21, member; over 65, member, veteran")
+    == "(member and over 21) or (over 65 and pension)"
+}
+
+test "a product keeps the dead line that completes it, and loses a condition that's dead" {
+  table = "basic, pro; basic, over 18; staff, pro; staff, over 18; staff, over 65, veteran"
+  expect with_facts(table) == "(basic or staff) and (over 18 or pro)"
+}

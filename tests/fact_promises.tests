@@ -79,6 +79,29 @@ test "a condition in every line appears once at most, and one in none doesn't ap
   }
 }
 
+fn Job.is_absorbed(self, line: List<Char>) -> Bool {
+  @lines.any(other => accept([other], line) and not accept([line], other))
+}
+
+fn Job.is_dead(self, line: List<Char>, cases: [List<Char>]) -> Bool {
+  own_cases = cases.filter(case => accept([line], case))
+  own_cases.is_empty() or @lines.any(other => {
+    own_cases.all(case => accept([other], case))
+      and cases.count(case => accept([other], case)) > own_cases.size
+  })
+}
+
+test "a condition that only dead or absorbed lines have doesn't appear" (seed: u64) {
+  for job in drawn_jobs(seed) {
+    cases = possible_cases(job.facts)
+    for letter in job.rule().conditions() {
+      expect job.lines.any(line => {
+        line.has(letter) and not job.is_absorbed(line) and not job.is_dead(line, cases)
+      })
+    }
+  }
+}
+
 test "no group has a whole column, two values that clash or two steps of a scale" (seed: u64) {
   for job in drawn_jobs(seed) {
     for piece in pieces_of(job.rule()) {
