@@ -1,9 +1,69 @@
 // Whether some lines accept every possible case of another, which is to say that they cover it.
+//
+// An exact answer can take exponential time, so each question has a budget: the number of lines
+// that it may look at while it tries columns value by value. Once that's spent, the answer is no.
 
 import ./fact_index { FactIndex }
 import ./lines { Line }
 
-pub fn is_covered(line: Line, others: [Line], index: FactIndex) -> Bool {
+// Even with no budget, it finds a line that covers `line` alone.
+pub fn is_covered(line: Line, others: [Line], index: FactIndex, budget: i128) -> Bool {
   standings = index.standings_given(line)
-  others.any(other => other.all(number => standings[number] == :implied))
+
+  // What's left of each line that could help, once the implied conditions are taken out.
+  var rests = List<Line>()
+  for other in others {
+    if other.any(number => standings[number] == :unmet) { continue }
+    rest = other.filter(number => standings[number] != :implied)
+    if rest.is_empty() { return true }
+    rests.push(rest)
+  }
+
+  var unspent = budget
+  cover_everything(rests, index, edit unspent)
+}
+
+// The lines only have values of columns.
+fn cover_everything(lines: [Line], index: FactIndex, edit budget: i128) -> Bool {
+  decreases max(budget, 0)
+  claim terminates
+  claim budget <= old budget
+
+  if lines.size > budget { return false }
+  budget -= lines.size
+
+  shortest = lines.min_by(line => line.size) else return false
+  first = shortest.first() else return true
+  values = index.column_of(first) else return false
+  (by_value, indifferent) = split_by_value(lines, first, index)
+
+  // A value that no line has is the hardest to cover, so it settles the question alone.
+  if values.any(value => not by_value.has(value)) {
+    return cover_everything(indifferent, index, edit budget)
+  }
+
+  for value in values {
+    if not cover_everything(by_value[value] + copy indifferent, index, edit budget) { return false }
+  }
+
+  true
+}
+
+// For each value in the column of `member`, returns what else the lines with that value ask for.
+// Then it returns the lines that have none of those values.
+fn split_by_value(
+  lines: [Line],
+  member: Size,
+  index: FactIndex,
+) -> (Map<Size, List<Line>>, List<Line>) {
+  var by_value = Map<Size, List<Line>>(), indifferent = List<Line>()
+  for line in lines {
+    if line.first_where(number => index.share_a_column(number, member)) is some(value) {
+      by_value.get_or_insert(value, []).push(line.filter(number => number != value))
+    } else {
+      indifferent.push(line)
+    }
+  }
+
+  (by_value, indifferent)
 }

@@ -4,12 +4,11 @@ pub module
 
 import ./building { price_at }
 import ./facts { check_facts, index_of, listed }
+import ./improving { cost_in, improved }
 import ./lines { only_adds_to }
 import ./nesting
 import ./rules { is_met_in, mentions }
-import ./shortening
 import ./tables { is_shared, is_used, some_line_holds }
-import ./tidying
 import ./weighing
 
 pub type Rule<C: Owned> = rules.Rule<C>
@@ -105,18 +104,12 @@ pub fn factor_with_facts<C: Key + Copy + Owned + Shown>(
 ) -> Rule<C> fails SameText | ShortFact | ListedTwice {
   check_facts(facts, lines)
   kept = tables.drop_absorbed(lines)
-  lists = facts.map(fact => listed(fact))
-  used = tables.in_text_order(kept)
-  costs = Map.of(used, condition => (condition, cost_of(condition)))
+  costs = Map.of(tables.in_text_order(kept), condition => (condition, cost_of(condition)))
+  plain = factor(kept, condition => cost_in(costs, condition))
 
-  plain = factor(kept, condition => costs[condition])
+  lists = facts.map(fact => listed(fact))
   if not lists.flatten().any(condition => costs.has(condition)) { return plain }
 
   conditions = tables.in_text_order(kept + lists)
-  positions = tables.positions_of(conditions)
-  numbered = building.substituted(plain, condition => :condition(positions[condition]))
-  index = index_of(facts, conditions)
-  live = shortening.live_lines(tables.numbered(kept, conditions), index)
-  tidy = tidying.tidied(shortening.without_dead_conditions(numbered, live), index)
-  building.labeled(building.in_reading_order(tidy), conditions)
+  improved(plain, tables.numbered(kept, conditions), index_of(facts, conditions), conditions, costs)
 }

@@ -55,3 +55,27 @@ test "a product keeps the dead line that completes it, and loses a condition tha
   table = "basic, pro; basic, over 18; staff, pro; staff, over 18; staff, over 65, veteran"
   expect with_facts(table) == "(basic or staff) and (over 18 or pro)"
 }
+
+test "a spelled-out table comes back as its policy" {
+  table = "pro, eu, annual; pro, uk, annual; pro, us, annual; pro, eu, monthly; pro, uk, monthly;"
+    + "pro, us, monthly; plus, eu, annual; plus, eu, monthly; basic, eu, annual"
+  expect with_facts(table) == "pro or (eu and (annual or plus))"
+  expect factor(lines_in(table), _ => 1).cost(_ => 1) == 11
+}
+
+test "a line needn't name a value if a lower step takes care of the others" {
+  expect with_facts("annual, over 18; monthly, over 65") == "over 65 or (annual and over 18)"
+}
+
+test "a line isn't needed if the others accept its cases between them" {
+  expect with_facts("annual, a; monthly, b; a, b, c") == "(a and annual) or (b and monthly)"
+}
+
+test "a group is found once its lines are shortened" {
+  pairs = ["a, c", "a, d", "b, c", "b, d", "c, d"].map(pair => "{pair}, annual; {pair}, monthly")
+  expect with_facts("a, b; {pairs.join(";")}") == "at least 2 of (a, b, c, d)"
+}
+
+test "a condition that the shortened lines share takes its place by its text" {
+  expect with_facts("z, a, annual; z, a, monthly; z, basic, pro") == "a and z"
+}
