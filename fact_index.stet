@@ -9,7 +9,11 @@ type Place = nowhere | value_of(Size) | step_of(Size, Size)
 // else holds as can be, so they differ only in the columns that the line leaves open.
 pub type Standing = implied | open | unmet
 
-pub type FactIndex { columns: List<Line>, scales: List<List<Size>>, places: List<Place> }
+pub type FactIndex {
+  pub readonly columns: List<Line>,
+  scales: List<List<Size>>,
+  places: List<Place>,
+}
 
 // There are `count` conditions.
 pub fn FactIndex.new(

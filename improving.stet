@@ -25,7 +25,8 @@ pub fn improved<C: Key + Copy + Owned + Shown>(
   live = shortening.live_lines(lines, index)
   needed = shortening.needed_lines(live, index, prices)
 
-  pruned = tidied(shortening.without_dead_conditions(numbered(plain, conditions), live), index)
+  alive = shortening.without_dead_conditions(numbered(plain, conditions), live)
+  pruned = tidied(shortening.without_idle_columns(alive, needed, index), index)
   fresh = tidied(factored(shortening.with_shared_steps(needed, live), conditions, costs), index)
   best = if effort(fresh, prices) < effort(pruned, prices) { fresh } else { pruned }
   building.labeled(building.in_reading_order(best), conditions)

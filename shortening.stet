@@ -71,3 +71,13 @@ pub fn without_dead_conditions(rule: Rule<Size>, live: [Line]) -> Rule<Size> {
   named = Set.of(live.flatten())
   substituted(rule, number => if named.has(number) { :condition(number) } else { constant(false) })
 }
+
+// A column that no needed line names never changes the answer, so its first value is taken to hold.
+pub fn without_idle_columns(rule: Rule<Size>, needed: [Line], index: FactIndex) -> Rule<Size> {
+  named = Set.of(needed.flatten())
+  idle = index.columns.filter(values => not values.any(value => named.has(value)))
+  (idle_values, firsts) = (Set.of(idle.flatten()), Set.of(idle.map(values => values[0])))
+  substituted(rule, number => {
+    if idle_values.has(number) { constant(firsts.has(number)) } else { :condition(number) }
+  })
+}

@@ -1,6 +1,8 @@
 // The exact rules that some tables come back as with facts.
 
-import factoring { Fact, factor, factor_with_facts }
+import factoring { Fact, Rule, factor, factor_with_facts }
+
+import ./nested_rules { lines_for }
 
 const facts: List<Fact<Text>> = [
   :column(["basic", "plus", "pro"]),
@@ -78,4 +80,14 @@ test "a group is found once its lines are shortened" {
 
 test "a condition that the shortened lines share takes its place by its text" {
   expect with_facts("z, a, annual; z, a, monthly; z, basic, pro") == "a and z"
+}
+
+test "a column that changes no answer is left out beside a group that has dead lines" {
+  members: List<Text> = ["a", "b", "c", "d", "low", "mid", "top"]
+  threes = lines_for(3, List.filled_by(members.size, at => Rule<Int>.condition(at)))
+  lines = lines_in("annual, over 18, over 65; monthly, over 21, over 65")
+    .flat_map(line => { threes.map(three => line + three.map(at => members[at])) })
+
+  rule = factor_with_facts(lines, facts + [:scale(["low", "mid", "top"])], _ => 1)
+  expect "{rule}" == "over 65 and at least 3 of (a, b, c, d, low, mid, top)"
 }

@@ -4,7 +4,7 @@ import factoring { Fact, Rule, factor, factor_with_facts }
 import random
 
 import ./fact_tables {
-  accept, columns_of, drawn_facts, drawn_lines, letters, possible_cases, scales_of,
+  accept, columns_of, drawn_facts, drawn_lines, letters, possible_cases, scales_of, spelled_out,
 }
 import ./helpers { is_tidy }
 
@@ -97,6 +97,20 @@ test "a condition that only dead or absorbed lines have doesn't appear" (seed: u
     for letter in job.rule().conditions() {
       expect job.lines.any(line => {
         line.has(letter) and not job.is_absorbed(line) and not job.is_dead(line, cases)
+      })
+    }
+  }
+}
+
+test "a spelled-out column that never changes the answer isn't named" (seed: u64) {
+  for job in drawn_jobs(seed) {
+    (columns, cases) = (columns_of(job.facts), possible_cases(job.facts))
+    named = Job { ..job, lines: spelled_out(job.lines, columns) }.rule().conditions()
+    for values in columns {
+      if not values.any(value => named.has(value)) { continue }
+      expect cases.any(case => {
+        changed = case.filter(letter => not values.has(letter)) + [values[0]]
+        accept(job.lines, changed) != accept(job.lines, case)
       })
     }
   }
