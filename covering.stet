@@ -39,6 +39,8 @@ fn cover_everything(lines: [Line], index: FactIndex, edit budget: i128) -> Bool 
 
   // A value that no line has is the hardest to cover, so it settles the question alone.
   if values.any(value => not by_value.has(value)) {
+    // allow(deep-input): each level has fewer lines than the last, and pays for them, so the depth
+    // is at most about the square root of the budget.
     return cover_everything(indifferent, index, edit budget)
   }
 

@@ -1,0 +1,67 @@
+// Large tables with facts, and questions that are too hard to answer.
+
+import factoring { Fact, Rule, factor_with_facts }
+import random
+
+// Condition 203 is value 3 of column 2.
+fn columns_of(count: Int, size: Int) -> List<List<Int>> {
+  List.filled_by(count, column => List.filled_by(size, value => 100 * (column + 1) + value))
+}
+
+fn combinations(columns: [List<Int>]) -> List<List<Int>> {
+  var lines: List<List<Int>> = [[]]
+  for values in columns {
+    lines = lines.flat_map(line => values.map(value => line + [value]))
+  }
+
+  lines
+}
+
+fn rule_for(lines: [List<Int>], columns: [List<Int>]) -> Rule<Int> {
+  factor_with_facts(lines, columns.map(values => Fact<Int>.column(values)), _ => 1)
+}
+
+test "a policy that's spelled out over six columns of five values comes back" {
+  set_time_limit(120s)
+
+  lines = combinations(columns_of(6, 5)).filter(line => line.count(value => value % 100 == 0) >= 2)
+  expect lines.size == 5385
+  expect "{rule_for(lines, columns_of(6, 5))}" == "at least 2 of (100, 200, 300, 400, 500, 600)"
+}
+
+test "5,000 scattered lines over six columns of five values keep their answers" {
+  set_time_limit(120s)
+
+  var rng = random.new(1), cases = combinations(columns_of(6, 5))
+  rng.shuffle(edit cases)
+  rule = rule_for(cases[..5000], columns_of(6, 5))
+  for at in 0..cases.size by 10 {
+    expect rule.accepts(value => cases[at].has(value)) == (at < 5000)
+  }
+}
+
+test "the search never gives up on a table that spells out all its columns" {
+  set_time_limit(120s)
+
+  expect "{rule_for(combinations(columns_of(12, 2)), columns_of(12, 2))}" == "always"
+}
+
+test "the search gives up on a question that would take too long" {
+  set_time_limit(120s)
+
+  // Two of 13 columns must have the same one of 12 values, but showing it takes some 12! tries.
+  crowded = columns_of(13, 12)
+  var lines = List<List<Int>>()
+  for at, values in crowded {
+    for earlier in crowded[..at] {
+      for place, value in values { lines.push([earlier[place], value]) }
+    }
+  }
+
+  rule = rule_for(lines, crowded)
+  var rng = random.new(1)
+  for _ in 0..100 {
+    case = crowded.map(values => values[rng.below(values.size)])
+    expect rule.accepts(value => case.has(value))
+  }
+}
