@@ -2,8 +2,9 @@
 
 part proofs/building
 
-import ./lines { is_below }
+import ./lines { asks_for_all, is_below }
 import ./rules { Rule, is_met_in, mentions, mentions_in }
+import ./tables { are_positions }
 
 // What a rule over numbered conditions costs.
 pub spec fn cost_at(rule: Rule<Size>, prices: [u32]) -> Int {
@@ -12,6 +13,13 @@ pub spec fn cost_at(rule: Rule<Size>, prices: [u32]) -> Int {
 
 pub spec fn price_at(number: Int, prices: [u32]) -> Int {
   if 0 <= number < prices.size { prices[number] } else { 0 }
+}
+
+// No condition is in `fewer` more often than it's in `more`.
+pub spec fn is_within(fewer: [Size], more: [Size]) -> Bool {
+  every number: Size {
+    fewer.count(each => each == number) <= more.count(each => each == number)
+  }
 }
 
 // "Always" or "never".
@@ -123,24 +131,99 @@ pub spec fn is_same_case<C: Equal>(numbers: [Size], case: [C], conditions: [C]) 
   every number, condition in conditions { numbers.has(number) == case.has(condition) }
 }
 
-// Puts a rule in the place of each condition, and leaves the groups as they are.
-pub fn substituted<C: Copy + Owned>(rule: Rule<C>, stand_in: fn(C) -> Rule<Size>) -> Rule<Size> {
+// Replaces each condition by its position in `conditions`, which undoes `labeled`.
+pub fn numbered<C: Key + Copy + Owned>(
+  rule: Rule<C>,
+  positions: Map<C, Size>,
+  conditions: [C],
+) -> Rule<Size> {
+  proved require are_positions(positions, conditions), asks_for_all(conditions, mentions(rule))
+  claim are_labels(mentions(rule), mentions(result), conditions)
+  claim means_the_same(result, rule, conditions)
+
   match rule {
-    :condition(condition) => stand_in(condition)
-    :all_of(parts) => :all_of(substituted_parts(parts, stand_in))
-    :any_of(parts) => :any_of(substituted_parts(parts, stand_in))
-    :at_least(needed, parts) => :at_least(needed, substituted_parts(parts, stand_in))
+    :condition(condition) => :condition(positions[condition])
+    :all_of(parts) => :all_of(numbered_parts(parts, positions, conditions))
+    :any_of(parts) => :any_of(numbered_parts(parts, positions, conditions))
+    :at_least(needed, parts) => :at_least(needed, numbered_parts(parts, positions, conditions))
   }
 }
 
-fn substituted_parts<C: Copy + Owned>(
+fn numbered_parts<C: Key + Copy + Owned>(
   parts: [Rule<C>],
-  stand_in: fn(C) -> Rule<Size>,
+  positions: Map<C, Size>,
+  conditions: [C],
 ) -> List<Rule<Size>> {
+  proved require are_positions(positions, conditions), asks_for_all(conditions, mentions_in(parts))
+  claim result.size == parts.size
+  claim are_labels(mentions_in(parts), mentions_in(result), conditions)
+  claim every at, part in parts { means_the_same(result[at], part, conditions) }
+
   var done = List<Rule<Size>>()
-  for part in parts { done.push(substituted(part, stand_in)) }
+  for part in parts { done.push(numbered(part, positions, conditions)) }
 
   done
+}
+
+pub spec fn means_the_same<C: Equal + Owned>(
+  by_number: Rule<Size>,
+  rule: Rule<C>,
+  conditions: [C],
+) -> Bool {
+  every case: List<C> {
+    every numbers: List<Size> {
+      if is_same_case(numbers, case, conditions) {
+        is_met_in(rule, case) == is_met_in(by_number, numbers)
+      }
+    }
+  }
+}
+
+// Puts "always" in the place of each `fixed` condition that's in `holding`, and "never" in the
+// place of the other fixed ones.
+pub fn settled(rule: Rule<Size>, fixed: Set<Size>, holding: Set<Size>) -> Rule<Size> {
+  claim is_within(mentions(result), mentions(rule))
+  claim every case: List<Size> {
+    every changed: List<Size> {
+      if is_settled(changed, case, mentions(rule), fixed, holding) {
+        is_met_in(result, case) == is_met_in(rule, changed)
+      }
+    }
+  }
+
+  match rule {
+    :condition(number) => if fixed.has(number) { constant(holding.has(number)) } else { rule }
+    :all_of(parts) => :all_of(settled_parts(parts, fixed, holding))
+    :any_of(parts) => :any_of(settled_parts(parts, fixed, holding))
+    :at_least(needed, parts) => :at_least(needed, settled_parts(parts, fixed, holding))
+  }
+}
+
+fn settled_parts(parts: [Rule<Size>], fixed: Set<Size>, holding: Set<Size>) -> List<Rule<Size>> {
+  claim result.size == parts.size
+  claim is_within(mentions_in(result), mentions_in(parts))
+  claim every case: List<Size> {
+    every changed: List<Size> {
+      if is_settled(changed, case, mentions_in(parts), fixed, holding) {
+        every at, part in parts { is_met_in(result[at], case) == is_met_in(part, changed) }
+      }
+    }
+  }
+
+  parts.map(part => settled(part, fixed, holding))
+}
+
+// As far as `numbers` go, `changed` is `case` with the fixed conditions settled.
+pub spec fn is_settled(
+  changed: [Size],
+  case: [Size],
+  numbers: [Size],
+  fixed: Set<Size>,
+  holding: Set<Size>,
+) -> Bool {
+  every number in numbers {
+    changed.has(number) == if fixed.has(number) { holding.has(number) } else { case.has(number) }
+  }
 }
 
 // Puts each group's short parts first.

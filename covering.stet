@@ -4,15 +4,28 @@
 // that it may look at while it tries columns value by value. Once that's spent, the answer is no.
 
 import ./fact_index { FactIndex }
-import ./lines { Line }
+import ./lines { Line, are_below, asks_for_all, is_below }
+import ./tables { some_line_holds }
 
 // Even with no budget, it finds a line that covers `line` alone.
 pub fn is_covered(line: Line, others: [Line], index: FactIndex, budget: i128) -> Bool {
+  proved require is_below(line, index.count()), are_below(others, index.count())
+  claim every case: List<Size> {
+    if result and index.allows(case) and asks_for_all(case, line) { some_line_holds(others, case) }
+  }
+
   standings = index.standings_given(line)
 
   // What's left of each line that could help, once the implied conditions are taken out.
   var rests = List<Line>()
   for other in others {
+    invariant are_below(rests, index.count())
+    invariant every case: List<Size> {
+      if index.allows(case) and asks_for_all(case, line) and some_line_holds(rests, case) {
+        some_line_holds(others, case)
+      }
+    }
+
     if other.any(number => standings[number] == :unmet) { continue }
     rest = other.filter(number => standings[number] != :implied)
     if rest.is_empty() { return true }
@@ -25,9 +38,13 @@ pub fn is_covered(line: Line, others: [Line], index: FactIndex, budget: i128) ->
 
 // The lines only have values of columns.
 fn cover_everything(lines: [Line], index: FactIndex, edit budget: i128) -> Bool {
+  proved require are_below(lines, index.count())
   decreases max(budget, 0)
   claim terminates
   claim budget <= old budget
+  claim every case: List<Size> {
+    if result and index.allows(case) { some_line_holds(lines, case) }
+  }
 
   if lines.size > budget { return false }
   budget -= lines.size
@@ -44,7 +61,14 @@ fn cover_everything(lines: [Line], index: FactIndex, edit budget: i128) -> Bool 
     return cover_everything(indifferent, index, edit budget)
   }
 
-  for value in values {
+  for at, value in values {
+    invariant budget < old budget
+    invariant every case: List<Size> {
+      every tried in values[..at] {
+        if index.allows(case) and case.has(tried) { some_line_holds(lines, case) }
+      }
+    }
+
     if not cover_everything(by_value[value] + copy indifferent, index, edit budget) { return false }
   }
 
@@ -58,8 +82,23 @@ fn split_by_value(
   member: Size,
   index: FactIndex,
 ) -> (Map<Size, List<Line>>, List<Line>) {
+  proved require are_below(lines, index.count()), member < index.count()
+  claim every value, rests in result.0 {
+    every rest in rests {
+      is_below(rest, index.count()) and completes(value, rest, lines)
+    }
+  }
+
+  claim every line in result.1 { lines.has(line) }
+
   var by_value = Map<Size, List<Line>>(), indifferent = List<Line>()
   for line in lines {
+    invariant every value, rests in by_value {
+      every rest in rests {
+        is_below(rest, index.count()) and completes(value, rest, lines)
+      }
+    }
+
     if line.first_where(number => index.share_a_column(number, member)) is some(value) {
       by_value.get_or_insert(value, []).push(line.filter(number => number != value))
     } else {
@@ -68,4 +107,11 @@ fn split_by_value(
   }
 
   (by_value, indifferent)
+}
+
+// One of the lines asks for no more than `value` and `rest`.
+spec fn completes(value: Size, rest: [Size], lines: [Line]) -> Bool {
+  any line in lines {
+    every number in line { number == value or rest.has(number) }
+  }
 }

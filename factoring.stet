@@ -3,8 +3,8 @@
 pub module
 
 import ./building { price_at }
-import ./facts { check_facts, index_of, listed }
-import ./improving { cost_in, improved }
+import ./facts { check_facts, is_possible, has_repeat, has_same_text, has_short_fact }
+import ./improving
 import ./lines { only_adds_to }
 import ./nesting
 import ./rules { is_met_in, mentions }
@@ -93,6 +93,7 @@ pub fn factor<C: Key + Copy + Owned + Shown>(lines: [List<C>], cost_of: fn(C) ->
     condition => Int(cost_of(condition)),
     number => price_at(number, prices),
   )
+  prove mentions(rest).sum(condition => Int(cost_of(condition))) == building.cost_at(nested, prices)
   rule
 }
 
@@ -102,14 +103,39 @@ pub fn factor_with_facts<C: Key + Copy + Owned + Shown>(
   facts: [Fact<C>],
   cost_of: fn(C) -> u32,
 ) -> Rule<C> fails SameText | ShortFact | ListedTwice {
+  // It ends, and can only panic, as `factor` does.
+  claim terminates
+  claim never panics except [
+    "deep recursion",
+    "deep values",
+    prelude.Slice.sum,
+    weighing.plus,
+    weighing.times,
+  ]
+
+  // It refuses the same text, then a short fact, then a condition that's listed twice, and no more.
+  claim (fails SameText) == has_same_text(lines, facts)
+  claim (fails ShortFact) == (not has_same_text(lines, facts) and has_short_fact(facts))
+  claim fails == (has_same_text(lines, facts) or has_short_fact(facts) or has_repeat(facts))
+
+  // It gives the same answer as the lines on every possible case.
+  claim if succeeds {
+    every case: List<C> {
+      if is_possible(case, facts) { is_met_in(result, case) == some_line_holds(lines, case) }
+    }
+  }
+
+  // A condition that's in every line appears once at most, and one that's in none doesn't appear.
+  claim if succeeds { improving.is_sparing(mentions(result), lines) }
+
   check_facts(facts, lines)
   kept = tables.drop_absorbed(lines)
-  costs = Map.of(tables.in_text_order(kept), condition => (condition, cost_of(condition)))
-  plain = factor(kept, condition => cost_in(costs, condition))
+  proof tables.what_absorption_keeps(kept, lines)
 
-  lists = facts.map(fact => listed(fact))
-  if not lists.flatten().any(condition => costs.has(condition)) { return plain }
-
-  conditions = tables.in_text_order(kept + lists)
-  improved(plain, tables.numbered(kept, conditions), index_of(facts, conditions), conditions, costs)
+  // The lines are factored twice, so each cost is asked for here and remembered.
+  used = tables.in_text_order(kept)
+  costs = improving.costs_of(used, used.map(cost_of))
+  plain = improving.factor_at(lines, costs)
+  proof improving.absorption_keeps_factoring(plain, kept, lines)
+  improving.improved(plain, kept, facts, costs)
 }

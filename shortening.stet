@@ -1,23 +1,67 @@
 // Uses facts to drop lines, and conditions from lines and from a rule.
 
-import ./building { constant, substituted }
+part proofs/shortening
+
+import ./building { is_settled, is_within, settled }
 import ./covering { is_covered }
 import ./fact_index { FactIndex }
 import ./kernels
-import ./lines { Line, mention_count, shortest_first }
-import ./rules { Rule }
+import ./lines {
+  Line, appears_in, are_below, asks_for_all, is_below, mention_count, shortest_first,
+}
+import ./rules { Rule, is_met_in, mentions }
+import ./tables { is_shared, some_line_holds }
 import ./weighing { plus }
 
 // What a question may spend beyond the size of the table, so that a small one is answered exactly.
 const spare_budget = 10_000
 
+// The two lists of lines accept the same possible cases.
+pub spec fn agree(first: [Line], second: [Line], index: FactIndex) -> Bool {
+  every case: List<Size> {
+    if index.allows(case) {
+      some_line_holds(first, case) == some_line_holds(second, case)
+    }
+  }
+}
+
+// The rule accepts the same possible cases as the lines.
+pub spec fn is_rule_for(rule: Rule<Size>, lines: [Line], index: FactIndex) -> Bool {
+  every case: List<Size> {
+    if index.allows(case) { is_met_in(rule, case) == some_line_holds(lines, case) }
+  }
+}
+
+// Each of `lines` only has conditions that are in `sources`.
+pub spec fn are_drawn_from(lines: [Line], sources: [Line]) -> Bool {
+  every line in lines {
+    every number in line { appears_in(number, sources) }
+  }
+}
+
 // Drops the dead lines. Of those that accept the very same cases, it keeps the first.
 pub fn live_lines(lines: [Line], index: FactIndex) -> List<Line> {
-  without_covered(lines.filter(line => not index.has_clash(line)), index, 0)
+  proved require are_below(lines, index.count())
+  claim every line in result { lines.has(line) }
+  claim agree(result, lines, index)
+
+  var possible = List<Line>()
+  for at, line in lines {
+    invariant every each in possible { lines.has(each) }
+    invariant agree(possible, lines[..at], index)
+
+    if not index.has_clash(line) { possible.push(line) }
+  }
+
+  without_covered(possible, index, 0)
 }
 
 // Returns fewer and shorter lines that accept the same possible cases as the live ones.
 pub fn needed_lines(live: [Line], index: FactIndex, prices: [u32]) -> List<Line> {
+  proved require are_below(live, index.count()), prices.size == index.count()
+  claim are_drawn_from(result, live)
+  claim agree(result, live, index)
+
   // If all the lines name the same columns, a question looks at each line once for each column and
   // once more at most. So it never runs out, and a column that changes no answer is always dropped.
   budget = plus(mention_count(live), live.size + spare_budget)
@@ -30,13 +74,34 @@ pub fn needed_lines(live: [Line], index: FactIndex, prices: [u32]) -> List<Line>
 // Drops from each line its lower steps, and then the values that it needn't name, dearest first.
 // If it could do without any other condition, then the other lines cover it, so it isn't needed.
 fn widened(lines: [Line], index: FactIndex, prices: [u32], budget: i128) -> List<Line> {
+  proved require are_below(lines, index.count()), prices.size == index.count()
+  claim are_drawn_from(result, lines)
+  claim agree(result, lines, index)
+
   var found = List<Line>(), too_wide = Set<Line>()
-  for line in shortest_first(lines) {
+  by_size = shortest_first(lines)
+  for at, line in by_size {
+    invariant are_drawn_from(found, lines)
+    invariant every case: List<Size> {
+      if index.allows(case) and some_line_holds(found, case) { some_line_holds(lines, case) }
+    }
+
+    invariant every case: List<Size> {
+      if index.allows(case) and some_line_holds(by_size[..at], case) {
+        some_line_holds(found, case)
+      }
+    }
+
     if is_covered(line, found, index, 0) { continue }
 
     var widest = index.without_lower_steps(line)
     values = line.filter(number => index.column_of(number) is not none)
     for value in reverse values.sorted_by(number => prices[number]) {
+      invariant asks_for_all(line, widest)
+      invariant every case: List<Size> {
+        if index.allows(case) and asks_for_all(case, widest) { some_line_holds(lines, case) }
+      }
+
       wider = widest.filter(number => number != value)
       if too_wide.has(wider) { continue }
       if is_covered(wider, lines, index, budget) { widest = wider } else { too_wide.add(wider) }
@@ -50,8 +115,16 @@ fn widened(lines: [Line], index: FactIndex, prices: [u32], budget: i128) -> List
 
 // Goes from the last line to the first, and drops each one that the remaining others cover.
 fn without_covered(lines: [Line], index: FactIndex, budget: i128) -> List<Line> {
+  proved require are_below(lines, index.count())
+  claim every line in result { lines.has(line) }
+  claim agree(result, lines, index)
+
   var left = copy lines
   for at in reverse 0..lines.size {
+    invariant at <= left.size
+    invariant every line in left { lines.has(line) }
+    invariant agree(left, lines, index)
+
     line = left.swap_remove(at)
     if not is_covered(line, left, index, budget) { left.push(line) }
   }
@@ -62,22 +135,69 @@ fn without_covered(lines: [Line], index: FactIndex, budget: i128) -> List<Line> 
 // A step that all the `live` lines have may be left in only some of the `needed` ones. This gives
 // it back to the others, so that it's still written only once.
 pub fn with_shared_steps(needed: [Line], live: [Line]) -> List<Line> {
+  claim are_drawn_from(result, needed)
+  claim every case: List<Size> {
+    if some_line_holds(needed, case) == some_line_holds(live, case) {
+      some_line_holds(result, case) == some_line_holds(live, case)
+    }
+  }
+
+  claim still_share(result, live)
+
   shared = kernels.common_parts(live).filter(number => needed.any(line => line.has(number)))
   needed.map(line => line + shared)
 }
 
+// A condition that every live line has is in all of `lines`, or in none.
+pub spec fn still_share(lines: [Line], live: [Line]) -> Bool {
+  every number: Size {
+    if live.size > 0 and is_shared(number, live) and appears_in(number, lines) {
+      is_shared(number, lines)
+    }
+  }
+}
+
 // Puts "never" in the place of each condition that no live line has.
 pub fn without_dead_conditions(rule: Rule<Size>, live: [Line]) -> Rule<Size> {
-  named = Set.of(live.flatten())
-  substituted(rule, number => if named.has(number) { :condition(number) } else { constant(false) })
+  claim is_within(mentions(result), mentions(rule))
+  claim every case: List<Size> {
+    is_met_in(result, case) == is_met_in(rule, case.filter(number => appears_in(number, live)))
+  }
+
+  dead = Set.of(rule.conditions()).difference(Set.of(live.flatten()))
+  nothing = Set<Size>()
+  prove every case: List<Size> {
+    is_settled(case.filter(number => appears_in(number, live)), case, mentions(rule), dead, nothing)
+  }
+
+  settled(rule, dead, nothing)
 }
 
 // A column that no needed line names never changes the answer, so its first value is taken to hold.
 pub fn without_idle_columns(rule: Rule<Size>, needed: [Line], index: FactIndex) -> Rule<Size> {
+  proved require is_below(mentions(rule), index.count()), are_below(needed, index.count())
+  proved require is_rule_for(rule, needed, index)
+  claim is_within(mentions(result), mentions(rule))
+  claim is_rule_for(result, needed, index)
+
   named = Set.of(needed.flatten())
   idle = index.columns.filter(values => not values.any(value => named.has(value)))
-  (idle_values, firsts) = (Set.of(idle.flatten()), Set.of(idle.map(values => values[0])))
-  substituted(rule, number => {
-    if idle_values.has(number) { constant(firsts.has(number)) } else { :condition(number) }
-  })
+  (idle_values, firsts) = values_and_firsts(idle)
+  without = settled(rule, idle_values, firsts)
+
+  proof only_idle_columns_are_fixed(idle, needed, index, idle_values, firsts)
+  prove every case: List<Size> {
+    if index.allows(case) { is_met_in(without, case) == some_line_holds(needed, case) }
+  } by {
+    settled_case_exists(case, mentions(rule), needed, index, idle_values, firsts)
+  }
+
+  without
+}
+
+fn values_and_firsts(columns: [Line]) -> (Set<Size>, Set<Size>) {
+  proved require every values in columns { values.size > 0 }
+  claim are_values_and_firsts(result.0, result.1, columns)
+
+  (Set.of(columns.flatten()), Set.of(columns.map(values => values[0])))
 }

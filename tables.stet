@@ -165,13 +165,17 @@ pub spec fn has_same_text<C: Key + Shown>(lines: [List<C>]) -> Bool {
   }
 }
 
-spec fn is_in_text_order<C: Shown>(conditions: [C]) -> Bool {
+pub spec fn is_in_text_order<C: Shown>(conditions: [C]) -> Bool {
   every later in 0..conditions.size {
     every earlier in 0..later { text_of(conditions[earlier]) < text_of(conditions[later]) }
   }
 }
 
-spec fn are_numbered<C: Equal>(numbered_lines: [Line], lines: [List<C>], conditions: [C]) -> Bool {
+pub spec fn are_numbered<C: Equal>(
+  numbered_lines: [Line],
+  lines: [List<C>],
+  conditions: [C],
+) -> Bool {
   is_ascending(numbered_lines)
     and (every numbers in numbered_lines {
       any line in lines { is_numbered(numbers, line, conditions) }
@@ -181,13 +185,13 @@ spec fn are_numbered<C: Equal>(numbered_lines: [Line], lines: [List<C>], conditi
     })
 }
 
-spec fn is_numbered<C: Equal>(numbers: [Size], line: [C], conditions: [C]) -> Bool {
+pub spec fn is_numbered<C: Equal>(numbers: [Size], line: [C], conditions: [C]) -> Bool {
   is_ascending(numbers)
     and (every number in numbers { number < conditions.size })
     and every number, condition in conditions { numbers.has(number) == line.has(condition) }
 }
 
-spec fn are_positions<C: Key>(positions: Map<C, Size>, conditions: [C]) -> Bool {
+pub spec fn are_positions<C: Key>(positions: Map<C, Size>, conditions: [C]) -> Bool {
   (every at, condition in conditions { positions.get(condition) == at })
     and every condition, at in positions { at < conditions.size and conditions[at] == condition }
 }

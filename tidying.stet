@@ -1,12 +1,19 @@
 // Takes out of a rule what the facts make needless among each group's own parts. Each change only
 // removes conditions, so a rule that's changed is always easier to read.
 
-import ./building { constant }
+import ./building { constant, is_within }
 import ./fact_index { FactIndex }
-import ./rules { Rule }
+import ./lines { is_below }
+import ./rules { Rule, is_met_in, mentions, mentions_in }
 
 // The rule may have "always" and "never" among its parts, and the result doesn't.
 pub fn tidied(rule: Rule<Size>, index: FactIndex) -> Rule<Size> {
+  proved require is_below(mentions(rule), index.count())
+  claim is_within(mentions(result), mentions(rule))
+  claim every case: List<Size> {
+    if index.allows(case) { is_met_in(result, case) == is_met_in(rule, case) }
+  }
+
   match rule {
     :condition(_) => rule
     :all_of(parts) => tidy_group(parts.size, tidied_parts(parts, index), index)
@@ -16,13 +23,36 @@ pub fn tidied(rule: Rule<Size>, index: FactIndex) -> Rule<Size> {
 }
 
 fn tidied_parts(parts: [Rule<Size>], index: FactIndex) -> List<Rule<Size>> {
+  proved require is_below(mentions_in(parts), index.count())
+  claim result.size == parts.size
+  claim is_within(mentions_in(result), mentions_in(parts))
+  claim every case: List<Size> {
+    if index.allows(case) {
+      every at, part in parts { is_met_in(result[at], case) == is_met_in(part, case) }
+    }
+  }
+
   parts.map(part => tidied(part, index))
 }
 
 // At least `needed` of `parts`.
 fn tidy_group(needed: Size, parts: [Rule<Size>], index: FactIndex) -> Rule<Size> {
+  proved require is_below(mentions_in(parts), index.count())
+  claim is_within(mentions(result), mentions_in(parts))
+  claim every case: List<Size> {
+    if index.allows(case) {
+      is_met_in(result, case) == (parts.count(part => is_met_in(part, case)) >= needed)
+    }
+  }
+
   open = parts.filter(part => part is not :all_of([]) | :any_of([]))
   missing = needed - parts.count(part => part is :all_of([]))
+
+  proof building.fewer_parts(parts, part => part is not :all_of([]) | :any_of([]))
+  prove every case: List<Size> {
+    parts.count(part => is_met_in(part, case))
+      == open.count(part => is_met_in(part, case)) + parts.count(part => part is :all_of([]))
+  }
 
   if missing <= 0 { return constant(true) }
   if missing > open.size { return constant(false) }
@@ -32,14 +62,41 @@ fn tidy_group(needed: Size, parts: [Rule<Size>], index: FactIndex) -> Rule<Size>
 }
 
 fn tidy_and(parts: [Rule<Size>], index: FactIndex) -> Rule<Size> {
+  proved require is_below(mentions_in(parts), index.count())
+  claim is_within(mentions(result), mentions_in(parts))
+  claim every case: List<Size> {
+    if index.allows(case) {
+      is_met_in(result, case) == every part in parts { is_met_in(part, case) }
+    }
+  }
+
   joined = building.all_of(parts)
   :all_of(factors) = joined else return joined
   if index.has_clash(own_conditions(factors)) { return constant(false) }
 
   var strongest = List<Rule<Size>>()
-  for factor in factors {
+  for at, factor in factors {
+    invariant every each in strongest { factors.has(each) }
+    invariant is_within(mentions_in(strongest), mentions_in(factors[..at]))
+    invariant every case: List<Size> {
+      if index.allows(case) {
+        (every each in strongest { is_met_in(each, case) })
+          == every each in factors[..at] { is_met_in(each, case) }
+      }
+    }
+
     if strongest.any(other => implies(other, factor, index)) { continue }
+    spec before = strongest
     strongest.retain(other => not implies(factor, other, index))
+    prove strongest == before.filter(other => not implies(factor, other, index))
+    prove every number: Size {
+      building.times_named(number, strongest) <= building.times_named(number, before)
+    }
+
+    proof building.counts_add_up(before)
+    proof building.counts_add_up(strongest)
+    prove is_within(mentions_in(strongest), mentions_in(before))
+    prove every other in before { strongest.has(other) or implies(factor, other, index) }
     strongest.push(factor)
   }
 
@@ -47,14 +104,41 @@ fn tidy_and(parts: [Rule<Size>], index: FactIndex) -> Rule<Size> {
 }
 
 fn tidy_or(parts: [Rule<Size>], index: FactIndex) -> Rule<Size> {
+  proved require is_below(mentions_in(parts), index.count())
+  claim is_within(mentions(result), mentions_in(parts))
+  claim every case: List<Size> {
+    if index.allows(case) {
+      is_met_in(result, case) == any part in parts { is_met_in(part, case) }
+    }
+  }
+
   joined = building.any_of(parts)
   :any_of(sides) = joined else return joined
   if index.has_whole_column(own_conditions(sides)) { return constant(true) }
 
   var weakest = List<Rule<Size>>()
-  for side in sides {
+  for at, side in sides {
+    invariant every each in weakest { sides.has(each) }
+    invariant is_within(mentions_in(weakest), mentions_in(sides[..at]))
+    invariant every case: List<Size> {
+      if index.allows(case) {
+        (any each in weakest { is_met_in(each, case) })
+          == any each in sides[..at] { is_met_in(each, case) }
+      }
+    }
+
     if weakest.any(other => implies(side, other, index)) { continue }
+    spec before = weakest
     weakest.retain(other => not implies(other, side, index))
+    prove weakest == before.filter(other => not implies(other, side, index))
+    prove every number: Size {
+      building.times_named(number, weakest) <= building.times_named(number, before)
+    }
+
+    proof building.counts_add_up(before)
+    proof building.counts_add_up(weakest)
+    prove is_within(mentions_in(weakest), mentions_in(before))
+    prove every other in before { weakest.has(other) or implies(other, side, index) }
     weakest.push(side)
   }
 
@@ -63,11 +147,21 @@ fn tidy_or(parts: [Rule<Size>], index: FactIndex) -> Rule<Size> {
 
 // The parts that are single conditions.
 fn own_conditions(parts: [Rule<Size>]) -> List<Size> {
+  claim every number in result { mentions_in(parts).has(number) }
+  claim every number in result {
+    any part in parts { part is :condition(named) and named == number }
+  }
+
   parts.filter_map(part => if part is :condition(number) { number } else { none })
 }
 
 // It doesn't look inside a group.
 fn implies(first: Rule<Size>, second: Rule<Size>, index: FactIndex) -> Bool {
+  proved require is_below(mentions(first), index.count()), is_below(mentions(second), index.count())
+  claim every case: List<Size> {
+    if result and index.allows(case) and is_met_in(first, case) { is_met_in(second, case) }
+  }
+
   if first is :condition(one) and second is :condition(other) {
     index.implies(one, other)
   } else {

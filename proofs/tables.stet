@@ -109,7 +109,7 @@ proof fn line_costs_no_more<C: Key + Owned + Shown>(
   )
 }
 
-proof fn one_numbering<C: Equal>(first: [Size], second: [Size], line: [C], conditions: [C]) {
+pub proof fn one_numbering<C: Equal>(first: [Size], second: [Size], line: [C], conditions: [C]) {
   claim if is_numbered(first, line, conditions) and is_numbered(second, line, conditions) {
     first == second
   }
@@ -169,9 +169,7 @@ pub proof fn only_one_table<C: Key + Owned + Shown>(
   same_conditions(first_lines, second_lines)
   one_text_order(first.shared, second.shared)
   one_text_order(first.varying, second.varying)
-  numbered_lines_carry_over(first.lines, second.lines, first_lines, second_lines, first.varying)
-  numbered_lines_carry_over(second.lines, first.lines, second_lines, first_lines, first.varying)
-  same_members_sorted(first.lines, second.lines, (a, b) => a < b)
+  same_numbered_lines(first.lines, second.lines, first_lines, second_lines, first.varying)
 }
 
 pub proof fn same_conditions<C: Key>(first: [List<C>], second: [List<C>]) {
@@ -180,7 +178,7 @@ pub proof fn same_conditions<C: Key>(first: [List<C>], second: [List<C>]) {
   claim every condition: C { is_shared(condition, first) == is_shared(condition, second) }
 }
 
-proof fn one_text_order<C: Key + Shown>(first: [C], second: [C]) {
+pub proof fn one_text_order<C: Key + Shown>(first: [C], second: [C]) {
   require is_in_text_order(first), is_in_text_order(second)
   require every condition: C { first.has(condition) == second.has(condition) }
   claim identical(first, second)
@@ -208,4 +206,21 @@ proof fn numbered_lines_carry_over<C: Key>(
       }
     }
   }
+}
+
+pub proof fn same_numbered_lines<C: Key>(
+  first: [Line],
+  second: [Line],
+  first_lines: [List<C>],
+  second_lines: [List<C>],
+  conditions: [C],
+) {
+  require are_numbered(first, first_lines, conditions),
+    are_numbered(second, second_lines, conditions)
+  require are_same_lines(first_lines, second_lines)
+  claim identical(first, second)
+
+  numbered_lines_carry_over(first, second, first_lines, second_lines, conditions)
+  numbered_lines_carry_over(second, first, second_lines, first_lines, conditions)
+  same_members_sorted(first, second, (a, b) => a < b)
 }
