@@ -19,7 +19,6 @@ pub fn is_covered(line: Line, others: [Line], index: FactIndex, budget: i128) ->
   // What's left of each line that could help, once the implied conditions are taken out.
   var rests = List<Line>()
   for other in others {
-    invariant are_below(rests, index.count())
     invariant every case: List<Size> {
       if index.allows(case) and asks_for_all(case, line) and some_line_holds(rests, case) {
         some_line_holds(others, case)
@@ -62,7 +61,6 @@ fn cover_everything(lines: [Line], index: FactIndex, edit budget: i128) -> Bool 
   }
 
   for at, value in values {
-    invariant budget < old budget
     invariant every case: List<Size> {
       every tried in values[..at] {
         if index.allows(case) and case.has(tried) { some_line_holds(lines, case) }

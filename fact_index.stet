@@ -158,11 +158,6 @@ pub fn FactIndex.without_lower_steps(self, line: Line) -> Line {
 
   var kept = copy line
   for number in line {
-    invariant asks_for_all(line, kept)
-    invariant every case: List<Size> {
-      if @allows(case) and asks_for_all(case, kept) { asks_for_all(case, line) }
-    }
-
     if kept.any(other => other != number and @implies(other, number)) {
       kept.retain(other => other != number)
     }

@@ -148,6 +148,8 @@ pub proof fn order_is_ignored_with_facts(
     tables.what_absorption_keeps(first_kept, first)
     tables.what_absorption_keeps(second_kept, second)
     tables.same_lines_are_kept(first_kept, second_kept, first, second)
+
+    // It goes both ways, so the two keep the very same lines.
     tables.same_lines_are_kept(second_kept, first_kept, second, first)
     tables.same_conditions(first_kept, second_kept)
     tables.one_text_order(used, second_used)

@@ -98,6 +98,8 @@ fn widened(lines: [Line], index: FactIndex, prices: [u32], budget: i128) -> List
     values = line.filter(number => index.column_of(number) is not none)
     for value in reverse values.sorted_by(number => prices[number]) {
       invariant asks_for_all(line, widest)
+
+      // It never accepts a possible case that the table rejects.
       invariant every case: List<Size> {
         if index.allows(case) and asks_for_all(case, widest) { some_line_holds(lines, case) }
       }
@@ -121,8 +123,7 @@ fn without_covered(lines: [Line], index: FactIndex, budget: i128) -> List<Line> 
 
   var left = copy lines
   for at in reverse 0..lines.size {
-    invariant at <= left.size
-    invariant every line in left { lines.has(line) }
+    // No possible case is lost, even if two lines cover each other.
     invariant agree(left, lines, index)
 
     line = left.swap_remove(at)

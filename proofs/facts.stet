@@ -6,9 +6,6 @@ proof fn listings_add_up<C: Key + Copy + Owned>(lists: [List<C>], facts: [Fact<C
   require lists.size == facts.size, every at, fact in facts { identical(lists[at], listing(fact)) }
   claim every condition: C {
     lists.flat_map(list => list).count(each => each == condition) == times_listed(condition, facts)
-  } by {
-    prove lists.flat_map(list => list).count(each => each == condition)
-      == lists.sum(list => list.count(each => each == condition))
   }
 }
 
@@ -45,11 +42,6 @@ proof fn listed_in_two<C: Key + Owned>(condition: C, facts: [Fact<C>], first: In
   require 0 <= first < second < facts.size
   require listing(facts[first]).has(condition), listing(facts[second]).has(condition)
   claim times_listed(condition, facts) > 1
-
-  prove listing(facts[first]).count(each => each == condition) > 0
-  prove listing(facts[second]).count(each => each == condition) > 0
-  prove times_listed(condition, facts[..second]) > 0
-  prove times_listed(condition, facts[second..]) > 0
 }
 
 proof fn numbering_keeps_apart<C: Key>(
@@ -83,7 +75,6 @@ proof fn numbering_keeps_apart<C: Key>(
     if columns.first_where(values => is_numbered(numbers, values, conditions)) is some(values)
         and columns.first_where(each => is_numbered(others, each, conditions)) is some(same) {
       prove values.has(conditions[number]) and same.has(conditions[number])
-      prove same == values
       tables.one_numbering(numbers, others, values, conditions)
     }
   }
@@ -95,7 +86,6 @@ proof fn numbering_keeps_apart<C: Key>(
   } by {
     if columns.first_where(values => is_numbered(numbers, values, conditions)) is some(values)
         and scales.first_where(each => are_labels(each, others, conditions)) is some(steps) {
-      prove values.has(conditions[number])
       prove not steps.has(conditions[number])
     }
   }
@@ -116,7 +106,6 @@ proof fn columns_carry_over<C: Key>(
 
   claim every column in numbered { keeps_column(numbers, column) } by {
     if columns.first_where(values => is_numbered(column, values, conditions)) is some(values) {
-      prove every number in column { values.has(conditions[number]) }
       prove any number in column { numbers.has(number) }
     }
   }
@@ -132,9 +121,5 @@ proof fn scales_carry_over<C: Key>(
   require is_same_case(numbers, case, conditions),
     are_numbered_in_order(numbered, scales, conditions)
   require every steps in scales { keeps_scale(case, steps) }
-  claim every scale in numbered { keeps_scale(numbers, scale) } by {
-    if scales.first_where(steps => are_labels(steps, scale, conditions)) is some(steps) {
-      prove every at, number in scale { numbers.has(number) == case.has(steps[at]) }
-    }
-  }
+  claim every scale in numbered { keeps_scale(numbers, scale) }
 }

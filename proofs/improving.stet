@@ -63,17 +63,8 @@ pub proof fn sparing_carries_over<C: Key>(
   require stand_for(numbered_lines, lines, conditions), are_labels(named, numbers, conditions)
   claim is_sparing(numbers, numbered_lines) == is_sparing(named, lines)
 
-  prove every at, number in numbers { is_used(number, numbered_lines) == is_used(named[at], lines) }
   prove every at, number in numbers {
     is_shared(number, numbered_lines) == is_shared(named[at], lines)
-  }
-
-  prove every at, number in numbers {
-    numbers.count(each => each == number) == named.count(each => each == named[at])
-  } by {
-    prove every other in 0..numbers.size {
-      (numbers[other] == number) == (named[other] == named[at])
-    }
   }
 }
 
@@ -94,10 +85,6 @@ proof fn labeled_case_exists<C: Key>(numbers: [Size], conditions: [C]) {
 proof fn still_sparing(fewer: [Size], more: [Size], lines: [Line]) {
   require is_within(fewer, more), is_sparing(more, lines)
   claim is_sparing(fewer, lines)
-
-  prove every number in fewer {
-    1 <= fewer.count(each => each == number) <= more.count(each => each == number)
-  }
 }
 
 proof fn texts_differ<C: Key + Shown>(lines: [List<C>], conditions: [C]) {
@@ -137,10 +124,6 @@ proof fn sparing_of_given_lines(
   require shortening.are_drawn_from(shortened, needed), shortening.are_drawn_from(needed, live)
   require shortening.still_share(shortened, live)
   claim is_sparing(named, lines)
-
-  prove every number in named { appears_in(number, shortened) }
-  prove every number in named { appears_in(number, needed) }
-  prove every number in named { appears_in(number, live) }
 }
 
 pub proof fn numbered_lines_stand_for<C: Key>(

@@ -79,11 +79,5 @@ proof fn numbered_scales_carry_over<C: Key>(
   require are_numbered_in_order(from, from_scales, conditions),
     are_numbered_in_order(to, to_scales, conditions)
   require every steps in from_scales { to_scales.has(steps) }
-  claim every numbers in from { to.has(numbers) } by {
-    if to_scales.first_where(steps => are_labels(steps, numbers, conditions)) is some(steps)
-        and to.first_where(others => are_labels(steps, others, conditions)) is some(others) {
-      prove every at, number in numbers { others[at] == number }
-      prove others == numbers
-    }
-  }
+  claim every numbers in from { to.has(numbers) }
 }

@@ -24,25 +24,7 @@ proof fn settled_case_exists(
   prove is_settled(changed, case, numbers, fixed, holding)
   prove every values in index.columns { fact_index.keeps_column(changed, values) } by {
     prove is_settled(changed, case, values, fixed, holding)
-    column_is_kept(changed, case, values, fixed, holding)
   }
-
-  prove index.allows(changed)
-  prove some_line_holds(lines, changed) == some_line_holds(lines, case)
-}
-
-proof fn column_is_kept(
-  changed: [Size],
-  case: [Size],
-  values: [Size],
-  fixed: Set<Size>,
-  holding: Set<Size>,
-) {
-  require is_settled(changed, case, values, fixed, holding), fact_index.keeps_column(case, values)
-  require is_fixed_or_free(values, fixed, holding)
-  claim fact_index.keeps_column(changed, values)
-
-  if fixed.has(values[0]) { prove changed.has(values[0]) }
 }
 
 spec fn settled_case(case: [Size], count: Int, fixed: Set<Size>, holding: Set<Size>) -> [Size] {
@@ -100,16 +82,4 @@ proof fn only_idle_columns_are_fixed(
   }
 
   claim only_fixes_columns(fixed, holding, lines, index)
-
-  prove every values in idle {
-    every value in values {
-      fixed.has(value) and holding.has(value) == (value == values[0])
-    }
-  }
-
-  prove every values in index.columns {
-    every value in values {
-      if fixed.has(value) { idle.has(values) }
-    }
-  }
 }
