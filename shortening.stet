@@ -25,6 +25,13 @@ pub spec fn agree(first: [Line], second: [Line], index: FactIndex) -> Bool {
   }
 }
 
+// `others` accept every possible case that `lines` do.
+spec fn are_covered(lines: [Line], others: [Line], index: FactIndex) -> Bool {
+  every case: List<Size> {
+    if index.allows(case) and some_line_holds(lines, case) { some_line_holds(others, case) }
+  }
+}
+
 // The rule accepts the same possible cases as the lines.
 pub spec fn is_rule_for(rule: Rule<Size>, lines: [Line], index: FactIndex) -> Bool {
   every case: List<Size> {
@@ -71,48 +78,55 @@ pub fn needed_lines(live: [Line], index: FactIndex, prices: [u32]) -> List<Line>
   without_covered(cheapest_first, index, budget)
 }
 
-// Drops from each line its lower steps, and then the values that it needn't name, dearest first.
+// Drops from each line its lower steps, and then the values that it needn't name.
 // If it could do without any other condition, then the other lines cover it, so it isn't needed.
 fn widened(lines: [Line], index: FactIndex, prices: [u32], budget: i128) -> List<Line> {
   proved require are_below(lines, index.count()), prices.size == index.count()
   claim are_drawn_from(result, lines)
   claim agree(result, lines, index)
 
-  var found = List<Line>(), too_wide = Set<Line>()
+  var found = List<Line>()
   by_size = shortest_first(lines)
   for at, line in by_size {
     invariant are_drawn_from(found, lines)
-    invariant every case: List<Size> {
-      if index.allows(case) and some_line_holds(found, case) { some_line_holds(lines, case) }
-    }
-
-    invariant every case: List<Size> {
-      if index.allows(case) and some_line_holds(by_size[..at], case) {
-        some_line_holds(found, case)
-      }
-    }
+    invariant are_covered(found, lines, index) and are_covered(by_size[..at], found, index)
 
     if is_covered(line, found, index, 0) { continue }
 
-    var widest = index.without_lower_steps(line)
-    values = line.filter(number => index.column_of(number) is not none)
-    for value in reverse values.sorted_by(number => prices[number]) {
-      invariant asks_for_all(line, widest)
-
-      // It never accepts a possible case that the table rejects.
-      invariant every case: List<Size> {
-        if index.allows(case) and asks_for_all(case, widest) { some_line_holds(lines, case) }
-      }
-
-      wider = widest.filter(number => number != value)
-      if too_wide.has(wider) { continue }
-      if is_covered(wider, lines, index, budget) { widest = wider } else { too_wide.add(wider) }
-    }
-
-    found.push(widest)
+    found.insert(0, index.without_lower_steps(line))
+    widen_first(edit found, lines, index, prices, budget)
   }
 
-  found
+  found.reversed()
+}
+
+// Drops the values that the first of `found` needn't name, dearest first.
+fn widen_first(
+  edit found: List<Line>,
+  lines: [Line],
+  index: FactIndex,
+  prices: [u32],
+  budget: i128,
+) {
+  proved require found.size > 0, prices.size == index.count(), are_below(lines, index.count())
+  proved require are_drawn_from(found, lines), are_covered(found, lines, index)
+  claim are_drawn_from(found, lines) and are_covered(found, lines, index)
+  claim are_covered(old found, found, index)
+
+  values = found[0].filter(number => index.column_of(number) is not none)
+  for value in reverse values.sorted_by(number => prices[number]) {
+    invariant found.size > 0 and are_drawn_from(found, lines)
+
+    // It loses no case, and never accepts a possible one that the table rejects.
+    invariant are_covered(old found, found, index) and are_covered(found, lines, index)
+
+    // The lines that are already widened often settle it in a step, where the table would take
+    // many.
+    wider = found[0].filter(number => number != value)
+    if is_covered(wider, found, index, spare_budget) or is_covered(wider, lines, index, budget) {
+      found[0] = wider
+    }
+  }
 }
 
 // Goes from the last line to the first, and drops each one that the remaining others cover.

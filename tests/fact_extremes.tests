@@ -65,3 +65,12 @@ test "the search gives up on a question that would take too long" {
     expect rule.accepts(value => case.has(value))
   }
 }
+
+test "a long chain of yes-or-no questions comes back as any yes" {
+  set_time_limit(120s)
+
+  questions = columns_of(100, 2)
+  lines = List.filled_by(100, at => questions[..at].map(values => values[0]) + [questions[at][1]])
+  expect "{rule_for(lines, questions)}"
+    == questions.map(values => "{values[1]}").sorted().join(" or ")
+}
