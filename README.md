@@ -34,6 +34,7 @@ demo/main.stet is a larger program, whose conditions have their own wording and 
 | Call | What it does |
 |-|-|
 | `factor(lines, cost_of)` | Returns a `Rule`. `cost_of` gives each condition's reading cost, as a `u32`. |
+| `factor_with_facts(lines, facts, cost_of)` | The same, given which conditions form a column or a scale (below). |
 | `rule.outline()` | The rule as an indented list. Each condition takes one line. |
 | `"{rule}"` | The rule on one line. |
 | `rule.accepts(holds)` | Whether the rule accepts the case in which `holds` says which conditions are true. |
@@ -46,8 +47,8 @@ To walk a `Rule` yourself, match on `:condition(c)`, `:all_of(parts)`, `:any_of(
 A condition can be any type that can be a Map's key and can be printed, such as a variant, a `data`
 record or a `Text`. Conditions are put in order by their own text, before any quoting, so `factor`
 fails with `SameText` if two different ones have the same text, even if one is only in an absorbed
-line. Each is taken as an independent yes or no: the package never guesses that "over 65" implies
-"over 18", or that "not a member" is the opposite of "member".
+line. Unless you give facts, each is taken as an independent yes or no: the package never guesses
+that "over 65" implies "over 18", or that "not a member" is the opposite of "member".
 
 The search is greedy, so the rule is short but not always the cheapest possible. A table of 60 lines
 takes about 2 ms, and one of 1,000 short lines up to a second or two. Time grows roughly with the
@@ -58,6 +59,83 @@ nest 2,000 levels deep, took 20 s and 180 MB.
 Memory is usually a few hundred bytes for each condition in each line. It grows faster than that if
 short lines absorb most of a large group, or if lone groups (below) are nested many levels deep.
 Such tables took 23 MB for 5,000 lines, and 50 MB for 160 levels.
+
+## Columns and scales
+An export that spells out every combination of its columns leaves parts like "(annual or monthly)"
+in the rule. `factor_with_facts` takes facts that let it leave those out:
+- A `:column` lists its values. Exactly one of them holds.
+- A `:scale` lists its steps from lowest to highest. Each implies all the lower ones, and it may be
+  that none holds.
+
+```stet
+import local/factoring { Fact }
+
+const facts: List<Fact<Text>> = [
+  :column(["basic", "plus", "pro"]),
+  :column(["annual", "monthly"]),
+  :scale(["over 18", "over 21", "over 65"]),
+]
+
+const lines: List<List<Text>> = [
+  ["pro", "annual"],
+  ["pro", "monthly"],
+  ["plus", "annual", "over 18"],
+  ["plus", "monthly", "over 18", "over 65"],
+]
+
+fn main() {
+  rule = factoring.factor_with_facts(lines, facts, _ => 1)
+  Console.print("{rule}")
+}
+```
+
+This prints:
+
+    pro or (plus and (over 65 or (annual and over 18)))
+
+**A column must list every value, including those that no line accepts.** The rule only has to agree
+with the lines on the *possible* cases, which are those that keep every fact. Leave "basic" out of
+the column above, and the rule no longer asks for "plus", so it accepts anyone on basic who's
+over 65. If a cell can be blank, list a value for that too. A condition that no line has never
+appears in the rule, and `cost_of` isn't asked about it.
+
+A line needn't name a condition if, without it, the line accepts no possible case that the table
+rejects. A line isn't needed if the others accept all its possible cases. The search uses both, and
+promises this much:
+- You get the very rule that `factor` returns, unless the new one is cheaper, or costs the same and
+  names fewer conditions, counting repeats. You always do if no fact names a condition in your
+  lines, absorbed lines aside.
+- A line is *dead* if it has two values of one column, or if another line accepts all its possible
+  cases and more. A condition that only dead or absorbed lines have doesn't appear.
+- If every line has a value from each column that your lines use, a column that never changes the
+  answer isn't named.
+- Among its own parts, no "or" has every value of a column, no "and" has two values of a column, and
+  neither has two steps of a scale.
+
+The call fails with the first of these that applies:
+
+| Failure | When |
+|-|-|
+| `SameText { text }` | Two different conditions have the same text, in the lines or the facts. |
+| `ShortFact {}` | A fact lists fewer than two conditions. |
+| `ListedTwice { text }` | A condition is listed twice, in one fact or in two. If several are, `text` is the first in byte order. |
+
+### What the search can miss
+It shortens the lines and factors them afresh. It also prunes the rule that `factor` returns, and
+keeps whichever is easier to read. So it can miss:
+- **A better way to shorten the lines.** It drops the dearest values and lines first, and never goes
+  back to see whether another choice would have factored better.
+- **A product or a group that takes an impossible line to complete.** It uses such a line if your
+  table has it, but never makes one up. So [basic, trial], [staff, pro] and [staff, trial] only give
+  `(basic or staff) and (pro or trial)` if [basic, pro] is there too.
+- **The best of both rules.** If the pruned one wins, it can keep a condition that the other lost.
+- **What's too hard to work out.** Each question about a line may look at as many lines as the table
+  has lines and conditions, and 10,000 more. If that doesn't settle it, the condition or the line
+  stays. That never happens if every line has a value from each column that the lines use.
+
+Tables of 5,000 lines over six columns of five values took up to 1.5 s, where `factor` took up to
+0.6 s. Hundreds of columns cost more: 5,000 random lines of three values from 1,200 yes-or-no
+columns took 22 s, and a chain of 300 such columns, with lines of up to 300 values, took 5 s.
 
 ## When a text is quoted
 A condition's text is quoted where it could pass for part of the rule, or for another text, as in
@@ -96,6 +174,7 @@ A table with a lone group takes about twice as long, since the other lines are a
 If those have a lone group in their turn, each such level adds another search.
 
 ## What's proved
+Without facts:
 - The rule accepts exactly the cases that the lines accept.
 - The rule never costs more to read than the lines, as they were passed in.
 - A condition that's in every line appears exactly once, and one that's in no line doesn't appear.
@@ -113,6 +192,16 @@ If those have a lone group in their turn, each such level adds another search.
 - None of them can panic, except by running out of memory or stack, or if a total overflows as
   `factor` or `cost` works it out. Every index and lookup is proved.
 
+With facts:
+- The rule and the lines give the same answer on every possible case.
+- It's the very rule that `factor` returns, unless it's cheaper, or costs the same and names fewer
+  conditions. That's checked on every call, by comparing the two.
+- A condition that's in every line appears once at most, and one that's in no line doesn't appear.
+- Absorbed lines leave no trace in the rule. Nor does the order of the lines, of the facts or of a
+  column's values affect it.
+- `factor_with_facts` fails exactly when the table of failures says, and with that kind of failure.
+- It always ends, and can only panic in the ways that `factor` can.
+
 The statements about results are about calls that return. The proofs cover any lines and costs, and
 are checked for one sample type of condition (proved.stet), or for `Int` in the case of a rule's own
 calls. They assume that a condition's cost and text are the same each time that they're asked for,
@@ -122,16 +211,20 @@ and that your code for those ends and doesn't panic.
 - That common factors and at-least groups are found, and that the two checks above pass over none.
   The proofs hold whatever the search proposes, so they don't say that the rule is short.
 - That a lone "any two of these four" is held to its plain answer, as described above.
-- That if some rule for the lines names each condition only once, such a rule is returned.
+- All that facts take out of a rule: the conditions of dead lines, a column that never changes the
+  answer, and what no "and" or "or" has among its own parts. Also that facts which name no condition
+  in the lines change nothing. Drawn tables of ten conditions are tried on every possible case.
+- Which text a failure gives.
+- That if some rule for the lines names each condition only once, `factor` returns such a rule.
 - The order of a group's parts, and that no group is needless, as NOTES.md gives them.
 - That totals don't overflow. They're checked at run time, and tested with the highest costs. A cost
   only overflows if it counts over two billion conditions.
 - That the stack is deep enough, which is tested with a rule of 200 levels. A table needs about
   n² / 8 conditions, counting repeats, to nest n levels deep.
-- How long `factor` takes. The proof that it ends sets no limit, and the times above were measured
+- How long factoring takes. The proof that it ends sets no limit, and the times above were measured
   by hand.
 - How much memory `factor` takes. Tables of six shapes are held to a megabyte, and a kilobyte more
-  for each condition in each line.
+  for each condition in each line. No test limits the memory that facts take.
 - That `cost_of` is asked about each condition once at most.
 - The text of `outline()` and `"{rule}"`, which has to read back as the same rule whatever its
   conditions' texts are. That includes which texts are quoted and how, and that each condition takes

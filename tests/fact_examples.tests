@@ -91,3 +91,12 @@ test "a column that changes no answer is left out beside a group that has dead l
   rule = factor_with_facts(lines, facts + [:scale(["low", "mid", "top"])], _ => 1)
   expect "{rule}" == "over 65 and at least 3 of (a, b, c, d, low, mid, top)"
 }
+
+test "the README's example, and what goes wrong if its column lacks a value" {
+  table = "pro, annual; pro, monthly; plus, annual, over 18; plus, monthly, over 18, over 65"
+  expect with_facts(table) == "pro or (plus and (over 65 or (annual and over 18)))"
+
+  incomplete = facts[1..].list() + [:column(["plus", "pro"])]
+  expect "{factor_with_facts(lines_in(table), incomplete, _ => 1)}"
+    == "over 65 or pro or (annual and over 18)"
+}
