@@ -1,7 +1,13 @@
 # Notes
 
 ## Open questions
-None.
+- **Are quotes the right way to keep the short outline unambiguous?** Its ticket doesn't mention
+  them, but without them two kinds of text would break rule 8. So those two are quoted, as the last
+  lines of this page say. A list with a comma in a text could instead stay on several lines.
+- **Should a text that begins with a heading be quoted in more places?** It's left bare wherever it
+  can only be a condition: in `outline()`, which has to stay as it is, and in a list on one line, as
+  in `all of: adult, any of: a, b`, which has three conditions. A reviewer could still take either
+  for a group.
 
 ## Rules that must always hold
 1. The nested rule accepts exactly the cases that my lines accept. With facts, that goes for every
@@ -22,6 +28,8 @@ None.
    and no other, with every text exactly as it was.
 9. Facts never make the rule worse. I get the very rule that I'd get without them, unless the new
    one is cheaper, or costs the same and names fewer conditions, counting repeats.
+10. In the short outline, a group that's put on one line never runs past the width.
+11. A wider page never makes the short outline take more lines.
 
 ## Other rules
 - No lines give the rule "never", which is an empty `any_of`. An empty line gives "always", which is
@@ -42,3 +50,9 @@ None.
 - If no fact names a condition in the lines, absorbed lines aside, the facts change nothing.
 - Facts are refused for two conditions with the same text, then for a fact with fewer than two
   conditions, and then for a condition that's listed twice.
+- The short outline puts a plain group on one line if that line fits, and lays out all else as
+  `outline()` does. A group is plain if it has parts, and they're all single conditions. The line is
+  measured in code points as it's printed, with its indent, its dash and any quotes.
+- In a group that's on one line, a text is also quoted if it has a comma followed by a space.
+- On a line of its own in the short outline, at any width, a text is also quoted if it begins with a
+  heading and a space.
