@@ -144,3 +144,51 @@ pub fn Rule.outline<C: Owned + Shown>(self) -> Text {
 fn items<C: Owned + Shown>(parts: [Rule<C>]) -> Text {
   parts.map(part => "\n- {part.outline().replace("\n", "\n  ")}").join("")
 }
+
+// Like `outline`, but a group of single conditions goes on one line, as in `- any of: AT, BE, DE`,
+// if that line has no more than `width` code points.
+pub fn Rule.short_outline<C: Owned + Shown>(self, width: Size) -> Text {
+  short_lines(self, "", width).join("\n")
+}
+
+// `margin` is the indent and the dash before the first line. It's empty for the whole rule.
+fn short_lines<C: Owned + Shown>(rule: Rule<C>, margin: Str, width: Size) -> List<Text> {
+  match rule {
+    :condition(condition) => [margin + quoting.for_outline("{condition}")]
+    :all_of([]) => ["{margin}always"]
+    :any_of([]) => ["{margin}never"]
+    :all_of(parts) => group_lines("all of:", parts, margin, width)
+    :any_of(parts) => group_lines("any of:", parts, margin, width)
+    :at_least(needed, parts) => group_lines("at least {needed} of:", parts, margin, width)
+  }
+}
+
+fn group_lines<C: Owned + Shown>(
+  heading: Str,
+  parts: [Rule<C>],
+  margin: Str,
+  width: Size,
+) -> List<Text> {
+  if plain_list(parts) is some(list) {
+    line = "{margin}{heading} {list}"
+    if line.char_count() <= width { return [line] }
+  }
+
+  inner = if margin.is_empty() { "- " } else { "  {margin}" }
+  var lines: List<Text> = ["{margin}{heading}"]
+  for part in parts { lines.append(short_lines(part, inner, width)) }
+  lines
+}
+
+// The parts with commas between them, or none if they don't make a plain group.
+fn plain_list<C: Owned + Shown>(parts: [Rule<C>]) -> Text? {
+  if parts.is_empty() { return none }
+
+  var texts = List<Text>()
+  for part in parts {
+    :condition(condition) = part else return none
+    texts.push(quoting.for_outline("{condition}"))
+  }
+
+  texts.join(", ")
+}

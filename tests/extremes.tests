@@ -36,4 +36,6 @@ test "a rule that's 200 levels deep can be made and read" {
   expect not rule.accepts(condition => condition < 99 or condition == 1100)
   expect "{rule}".ends_with("(1099 or (1100 and 99" + ")".repeat(199))
   expect rule.outline().ends_with("\n" + "  ".repeat(199) + "- 99")
+  expect rule.short_outline(414).ends_with("\n" + "  ".repeat(198) + "- all of: 1100, 99")
+  expect rule.short_outline(413) == rule.outline()
 }
