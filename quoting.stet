@@ -11,6 +11,16 @@ pub fn for_outline(text: Str) -> Text {
   if misleads_anywhere(text) { quoted(text) } else { text }
 }
 
+// For a line of its own in the short outline, where a whole group can take one line too.
+pub fn for_short_outline(text: Str) -> Text {
+  if misleads_anywhere(text) or starts_like_a_group(text) { quoted(text) } else { text }
+}
+
+// For a group that the short outline puts on one line.
+pub fn for_plain_list(text: Str) -> Text {
+  if misleads_anywhere(text) or text.contains(", ") { quoted(text) } else { text }
+}
+
 pub fn for_one_line(text: Str) -> Text {
   claim has_no_controls(result)
 
@@ -29,6 +39,14 @@ fn misleads_anywhere(text: Str) -> Bool {
 fn misleads_on_one_line(text: Str) -> Bool {
   text.bytes.any(byte => byte is ',' | '(' | ')' | '"')
     or text.split(' ').any(word => word.lower_ascii() is "and" | "or" | "and/or")
+}
+
+fn starts_like_a_group(text: Str) -> Bool {
+  (before, after) = text.cut_text(" of: ")
+  if after is none { return false }
+
+  needed = before.strip_prefix("at least ") else return before is "all" | "any"
+  not needed.is_empty() and needed.bytes.all(byte => byte.is_digit())
 }
 
 // `Str.has_controls` won't do, since it also counts U+0080 to U+009F.

@@ -154,7 +154,7 @@ pub fn Rule.short_outline<C: Owned + Shown>(self, width: Size) -> Text {
 // `margin` is the indent and the dash before the first line. It's empty for the whole rule.
 fn short_lines<C: Owned + Shown>(rule: Rule<C>, margin: Str, width: Size) -> List<Text> {
   match rule {
-    :condition(condition) => [margin + quoting.for_outline("{condition}")]
+    :condition(condition) => [margin + quoting.for_short_outline("{condition}")]
     :all_of([]) => ["{margin}always"]
     :any_of([]) => ["{margin}never"]
     :all_of(parts) => group_lines("all of:", parts, margin, width)
@@ -187,7 +187,7 @@ fn plain_list<C: Owned + Shown>(parts: [Rule<C>]) -> Text? {
   var texts = List<Text>()
   for part in parts {
     :condition(condition) = part else return none
-    texts.push(quoting.for_outline("{condition}"))
+    texts.push(quoting.for_plain_list("{condition}"))
   }
 
   texts.join(", ")

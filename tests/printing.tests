@@ -13,9 +13,10 @@ const separators: List<Text> = [
   " ", " and ", " or ", ",", ", ", "(", ")", ":", "- ", "\n- ", "\n  ",
 ]
 
+const headings: List<Text> = ["all of: ", "any of: ", "at least 2 of: "]
 const controls: List<Text> = ["\n", "\r", "\t", "\u{0}", "\u{1b}", "\u{7f}", "\u{85}"]
 const others: List<Text> = ["\"", "\\", "n", "x1b", "2", "é"]
-const scraps = words + separators + controls + others
+const scraps = words + separators + headings + controls + others
 
 fn misleading_texts(seed: u64) -> List<Text> {
   var rng = random.new(seed)
@@ -87,6 +88,47 @@ fn read_outline(text: Str) -> Rule<Text> {
   }
 }
 
+// The reader isn't told the width, since a reviewer isn't.
+fn read_short_outline(text: Str) -> Rule<Text> {
+  if text == "always" { return :all_of([]) }
+  if text == "never" { return :any_of([]) }
+
+  pieces = text.split_text("\n- ").list()
+  var heading = pieces[0]
+  var parts = pieces[1..].map(item => read_short_outline(item.replace("\n  ", "\n")))
+  if heading.cut_text(": ") is (before, some(list)) and group_of("{before}:", []) is not none {
+    expect parts.is_empty()
+    heading = heading[..before.size + 1]
+    parts = read_list(list)
+  }
+
+  group_of(heading, parts) else read_condition(text)
+}
+
+fn group_of(heading: Str, parts: [Rule<Text>]) -> Rule<Text>? {
+  match heading.split(' ').list() {
+    ["all", "of:"] => :all_of(parts)
+    ["any", "of:"] => :any_of(parts)
+    ["at", "least", needed, "of:"] => :at_least(try needed.to_int(), parts)
+    else => none
+  }
+}
+
+// Only a quote at the start of a condition opens a quoted text.
+fn read_list(list: Str) -> List<Rule<Text>> {
+  var rest = list
+  if list.strip_prefix("\"") is some(inside) {
+    rest = inside
+    _ = read_quoted(edit rest)
+  } else {
+    rest = list[list.cut_text(", ").0.size..]
+  }
+
+  first = read_condition(list[..list.size - rest.size])
+  if rest.is_empty() { return [first] }
+  [first].list() + read_list(rest.strip_prefix(", ") else panic("a comma was expected"))
+}
+
 // Splits at each `separator` that's outside all parentheses and quotes.
 fn split_outside(text: Str, separator: Str) -> List<Text> {
   var pieces = List<Text>(), start = 0, rest = text, depth = 0
@@ -140,6 +182,13 @@ test "an outline reads back as its rule" (seed: u64, generated: List<Text>) {
   }
 }
 
+test "a short outline reads back as its rule" (seed: u64, generated: List<Text>) {
+  for texts in [List<Text>(), generated, misleading_texts(seed)] {
+    rule = drawn_rule(seed, texts)
+    for width in [0, 20, 40, 1000] { expect read_short_outline(rule.short_outline(width)) == rule }
+  }
+}
+
 test "a rule on one line reads back as itself" (seed: u64, generated: List<Text>) {
   for texts in [List<Text>(), generated, misleading_texts(seed)] {
     rule = drawn_rule(seed, texts)
@@ -155,6 +204,8 @@ test "any text of up to two scraps reads back, alone and in each place in a grou
     for rule in [alone, :all_of(parts), :any_of(parts), :at_least(2, parts)] {
       expect read_outline(rule.outline()) == rule
       expect read_line("{rule}") == rule
+      expect read_short_outline(rule.short_outline(0)) == rule
+      expect read_short_outline(rule.short_outline(1000)) == rule
     }
   }
 }

@@ -85,6 +85,45 @@ test "the control characters are U+0000 to U+001F, and U+007F" {
   expect quoted_codes == List.filled_by(0x20, code => code) + [0x7f]
 }
 
+test "a comma in a text doesn't add a member to a list, and its quotes count toward the width" {
+  rule = rule_for([["diabetes, type 2"], ["smoker"]])
+  expect rule.short_outline(34) == `any of: "diabetes, type 2", smoker`
+  expect rule.short_outline(33) == "any of:\n- diabetes, type 2\n- smoker"
+}
+
+test "a condition doesn't pass for a group on one line" {
+  (listed, grouped) = (rule_for([["a", "any of: b, c"]]), rule_for([["a", "b"], ["a", "c"]]))
+  expect grouped.short_outline(80) == "all of:\n- a\n- any of: b, c"
+  expect listed.short_outline(0) == "all of:\n- a\n" + `- "any of: b, c"`
+  expect listed.short_outline(80) == `all of: a, "any of: b, c"`
+  expect listed.outline() == "all of:\n- a\n- any of: b, c"
+}
+
+// How the short outline prints a text, on a line of its own and in a list.
+fn both_places(text: Str) -> (Text, Text) {
+  alone: Rule<Text> = :condition(text)
+  listed: Rule<Text> = :any_of([alone])
+  (alone.short_outline(80), listed.short_outline(80).trim_prefix("any of: "))
+}
+
+test "texts that the short outline quotes in both places" {
+  text = each("", "always", "never", " a", "a ", "a:", "all of: a, b")
+  expect both_places(text) == ("\"{text}\"", "\"{text}\"")
+}
+
+test "texts that the short outline only quotes on a line of their own" {
+  text = each("all of: a", "any of: a of: b", "at least 0 of: a", "at least 12 of: a")
+  expect both_places(text) == ("\"{text}\"", "{text}")
+}
+
+test "texts that the short outline never quotes" {
+  commas: List<Text> = ["$2,000", "a,", ",a", "a ,b"]
+  headings: List<Text> = ["any", "any of", "any of:a", "Any of: a", "many of: a", "- any of: a"]
+  counts: List<Text> = ["at least 2", "at least of: a", "at least  of: a", "at least two of: a"]
+  others: List<Text> = ["a or b", "(a)", `5" A\B`, "a: b"]
+  for text in commas + headings + counts + others { expect both_places(text) == (text, text) }
+}
+
 data Cell { text: Text, row: Int }
 
 Cell is Shown {
