@@ -6,7 +6,7 @@ part proofs/order
 import ./building { are_labels }
 import ./factoring { Fact, Rule, factor, factor_with_facts }
 import ./lines { all_build_on, asks_for_all }
-import ./rules { mentions }
+import ./rules { line_feeds, mentions }
 import ./tables { are_same_lines, is_used }
 import ./facts {
   all_conditions, are_numbered_in_order, are_refused, are_same_facts, columns_in, has_repeat,
@@ -176,4 +176,14 @@ pub proof fn order_is_ignored_with_facts(
       only_one_improvement(plain, first_kept, second_kept, first_facts, second_facts, costs)
     }
   }
+}
+
+pub fn outline_samples(rule: Rule<Sample>, width: Size) -> Text { rule.short_outline(width) }
+
+// A wider page never makes the short outline take more lines.
+pub proof fn wider_is_never_longer(rule: Rule<Sample>, narrow: Size, wide: Size) {
+  require narrow <= wide
+  claim line_feeds(outline_samples(rule, wide)) <= line_feeds(outline_samples(rule, narrow))
+
+  rules.line_count_never_rises(rule, 0, narrow, wide)
 }

@@ -13,11 +13,15 @@ pub fn for_outline(text: Str) -> Text {
 
 // For a line of its own in the short outline, where a whole group can take one line too.
 pub fn for_short_outline(text: Str) -> Text {
+  claim has_no_controls(result)
+
   if misleads_anywhere(text) or starts_like_a_group(text) { quoted(text) } else { text }
 }
 
 // For a group that the short outline puts on one line.
 pub fn for_plain_list(text: Str) -> Text {
+  claim has_no_controls(result)
+
   if misleads_anywhere(text) or text.contains(", ") { quoted(text) } else { text }
 }
 

@@ -1,5 +1,7 @@
 // The nested rule: what it accepts, what it costs to read, and how it's shown.
 
+part proofs/rules
+
 import ./quoting { has_no_controls }
 
 // A nested rule over conditions of type C. An empty all_of always holds, and an empty any_of never
@@ -148,11 +150,21 @@ fn items<C: Owned + Shown>(parts: [Rule<C>]) -> Text {
 // Like `outline`, but a group of single conditions goes on one line, as in `- any of: AT, BE, DE`,
 // if that line has no more than `width` code points.
 pub fn Rule.short_outline<C: Owned + Shown>(self, width: Size) -> Text {
-  short_lines(self, "", width).join("\n")
+  claim line_feeds(result) + 1 == line_count(self, 0, width)
+  claim terminates
+  claim never panics except ["deep recursion"]
+
+  lines = short_lines(self, "", width)
+  proof joining_adds_line_feeds(lines.map(line => line.bytes))
+  lines.join("\n")
 }
 
 // `margin` is the indent and the dash before the first line. It's empty for the whole rule.
 fn short_lines<C: Owned + Shown>(rule: Rule<C>, margin: Str, width: Size) -> List<Text> {
+  proved require has_no_controls(margin)
+  claim every line in result { has_no_controls(line) }
+  claim result.size == line_count(rule, margin.char_count(), width)
+
   match rule {
     :condition(condition) => [margin + quoting.for_short_outline("{condition}")]
     :all_of([]) => ["{margin}always"]
@@ -169,19 +181,47 @@ fn group_lines<C: Owned + Shown>(
   margin: Str,
   width: Size,
 ) -> List<Text> {
+  proved require has_no_controls(heading), has_no_controls(margin)
+  claim every line in result { has_no_controls(line) }
+
+  // A group that's put on one line never runs past the width.
+  claim if not parts.is_empty() and result is [line] { line.char_count() <= width }
+
+  claim result.size
+    == if plain_list(parts) is some(list)
+        and margin.char_count() + heading.char_count() + 1 + list.char_count() <= width {
+          1
+        } else {
+          1 + parts.sum(part => line_count(part, margin.char_count() + 2, width))
+        }
+
   if plain_list(parts) is some(list) {
     line = "{margin}{heading} {list}"
+    proof char_counts_add_up(margin, heading)
+    proof char_counts_add_up(margin.bytes + heading.bytes, " ")
+    proof char_counts_add_up(margin.bytes + heading.bytes + " ", list)
+    prove line.char_count() == margin.char_count() + heading.char_count() + 1 + list.char_count()
     if line.char_count() <= width { return [line] }
   }
 
   inner = if margin.is_empty() { "- " } else { "  {margin}" }
   var lines: List<Text> = ["{margin}{heading}"]
-  for part in parts { lines.append(short_lines(part, inner, width)) }
+  proof char_counts_add_up("  ", margin)
+  prove inner.char_count() == margin.char_count() + 2
+  for at, part in parts {
+    invariant lines.size
+      == 1 + parts[..at].sum(done => line_count(done, margin.char_count() + 2, width))
+
+    lines.append(short_lines(part, inner, width))
+  }
+
   lines
 }
 
 // The parts with commas between them, or none if they don't make a plain group.
 fn plain_list<C: Owned + Shown>(parts: [Rule<C>]) -> Text? {
+  claim if result is some(list) { has_no_controls(list) }
+
   if parts.is_empty() { return none }
 
   var texts = List<Text>()
