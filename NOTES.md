@@ -2,8 +2,9 @@
 
 ## Open questions
 - **Are quotes the right way to keep the short outline unambiguous?** Its ticket doesn't mention
-  them, but without them two kinds of text would break rule 8. So those two are quoted, as the last
-  lines of this page say. A list with a comma in a text could instead stay on several lines.
+  them, but without them two kinds of text would break rule 8. So those two are quoted, as README.md
+  says: a text with `, ` in a list on one line, and a text like `any of: a, b` on a line of its own.
+  A list with such a comma could instead stay on several lines.
 - **Should a text that begins with a heading be quoted in more places?** It's left bare wherever it
   can only be a condition: in `outline()`, which has to stay as it is, and in a list on one line, as
   in `all of: adult, any of: a, b`, which has three conditions. A reviewer could still take either
@@ -50,9 +51,3 @@
 - If no fact names a condition in the lines, absorbed lines aside, the facts change nothing.
 - Facts are refused for two conditions with the same text, then for a fact with fewer than two
   conditions, and then for a condition that's listed twice.
-- The short outline puts a plain group on one line if that line fits, and lays out all else as
-  `outline()` does. A group is plain if it has parts, and they're all single conditions. The line is
-  measured in code points as it's printed, with its indent, its dash and any quotes.
-- In a group that's on one line, a text is also quoted if it has a comma followed by a space.
-- On a line of its own in the short outline, at any width, a text is also quoted if it begins with a
-  heading and a space.

@@ -36,6 +36,7 @@ demo/main.stet is a larger program, whose conditions have their own wording and 
 | `factor(lines, cost_of)` | Returns a `Rule`. `cost_of` gives each condition's reading cost, as a `u32`. |
 | `factor_with_facts(lines, facts, cost_of)` | The same, given which conditions form a column or a scale (below). |
 | `rule.outline()` | The rule as an indented list. Each condition takes one line. |
+| `rule.short_outline(width)` | The same, but a plain list takes one line if it fits your page (below). |
 | `"{rule}"` | The rule on one line. |
 | `rule.accepts(holds)` | Whether the rule accepts the case in which `holds` says which conditions are true. |
 | `rule.cost(cost_of)` | The sum of the conditions' costs, each counted as often as it appears. "And", "or" and "at least" cost nothing. |
@@ -59,6 +60,22 @@ nest 2,000 levels deep, took 20 s and 180 MB.
 Memory is usually a few hundred bytes for each condition in each line. It grows faster than that if
 short lines absorb most of a large group, or if lone groups (below) are nested many levels deep.
 Such tables took 23 MB for 5,000 lines, and 50 MB for 160 levels.
+
+## A shorter outline
+For the rule above, `rule.short_outline(80)` gives five lines, where `rule.outline()` gives eight:
+
+    all of:
+    - adult
+    - any of:
+      - passport
+      - at least 2 of: bank_letter, license, utility_bill
+
+A group is *plain* if it has at least one part, and all its parts are single conditions. It goes on
+one line if that line is no longer than the width, counting its indent, its dash and any quotes. A
+character is one Unicode code point, and the width may be 0.
+
+All else is laid out as in `outline()`, including a plain group that doesn't fit. Nothing is wrapped
+or cut short, so a heading or a single condition may run past the width. There's no final line feed.
 
 ## Columns and scales
 An export that spells out every combination of its columns leaves parts like "(annual or monthly)"
@@ -139,7 +156,7 @@ columns took 22 s, and a chain of 300 such columns, with lines of up to 300 valu
 
 ## When a text is quoted
 A condition's text is quoted where it could pass for part of the rule, or for another text, as in
-`"citizen or resident" and over 18`. Both printed forms quote a text that:
+`"citizen or resident" and over 18`. Every printed form quotes a text that:
 - is empty, or is exactly `always` or `never`;
 - begins with a space or a double quote;
 - ends with a space or a colon; or
@@ -149,6 +166,12 @@ The one-line form also quotes a text that has:
 - a comma, a parenthesis or a double quote anywhere; or
 - the word `and`, `or` or `and/or`, in any mix of capital and small letters. A word is what stands
   between spaces or the ends of the text.
+
+The short outline also quotes a text that:
+- has a comma followed by a space, in a group that's on one line, as in
+  `any of: "diabetes, type 2", smoker`; or
+- begins with `all of:`, `any of:` or `at least N of:` and then a space, on a line of its own, as in
+  `- "any of: a, b"`. N is any run of digits. This goes for every width.
 
 Every other text prints as it is. All this also goes for a rule that's a single condition, and for
 one that you build by hand.
@@ -186,9 +209,12 @@ Without facts:
 - `factor` fails exactly when two different conditions in the lines have the same text.
 - `accepts`, `cost` and `conditions` give the answers that those statements are about.
 - The one-line form never has a line feed or any other control character, as defined above.
-- `factor`, those three calls and both ways of printing a rule always end. For `factor`, that rests
-  on checks that run on every call: a divisor or a lone group is passed over unless it leaves less
-  to nest.
+- A wider page never makes the short outline take more lines.
+- A group that the short outline puts on one line never runs past the width. That's checked on every
+  call, by measuring the line.
+- `factor`, `accepts`, `cost`, `conditions` and all three ways of printing a rule always end. For
+  `factor`, that rests on checks that run on every call: a divisor or a lone group is passed over
+  unless it leaves less to nest.
 - None of them can panic, except by running out of memory or stack, or if a total overflows as
   `factor` or `cost` works it out. Every index and lookup is proved.
 
@@ -204,8 +230,8 @@ With facts:
 
 The statements about results are about calls that return. The proofs cover any lines and costs, and
 are checked for one sample type of condition (proved.stet), or for `Int` in the case of a rule's own
-calls. They assume that a condition's cost and text are the same each time that they're asked for,
-and that your code for those ends and doesn't panic.
+calls other than `short_outline`. They assume that a condition's cost and text are the same each
+time that they're asked for, and that your code for those ends and doesn't panic.
 
 ## What's only tested
 - That common factors and at-least groups are found, and that the two checks above pass over none.
@@ -226,6 +252,8 @@ and that your code for those ends and doesn't panic.
 - How much memory `factor` takes. Tables of six shapes are held to a megabyte, and a kilobyte more
   for each condition in each line. No test limits the memory that facts take.
 - That `cost_of` is asked about each condition once at most.
-- The text of `outline()` and `"{rule}"`, which has to read back as the same rule whatever its
-  conditions' texts are. That includes which texts are quoted and how, and that each condition takes
-  one line of the outline.
+- The text of `outline()`, `short_outline(width)` and `"{rule}"`, which has to read back as the same
+  rule whatever its conditions' texts are. That includes which texts are quoted and how, and that
+  each condition takes one line of `outline()`.
+- Which groups the short outline takes to be plain, and that it lays out all else as `outline()`
+  does. Generated rules are compared with a simple model at every width under 100.
