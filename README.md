@@ -204,19 +204,12 @@ Without facts:
 - The order of the lines doesn't affect the result. Nor does the order inside a line, or repeating a
   line or a condition.
 - Absorbed lines leave no trace. Adding lines that only add conditions to others gives the very same
-  rule, and a condition that only such lines have never appears. They can still get the table
-  refused, as below.
-- `factor` fails exactly when two different conditions in the lines have the same text.
-- `accepts`, `cost` and `conditions` give the answers that those statements are about.
-- The one-line form never has a line feed or any other control character, as defined above.
-- A wider page never makes the short outline take more lines.
-- A group that the short outline puts on one line never runs past the width. That's checked on every
-  call, by measuring the line.
-- `factor`, `accepts`, `cost`, `conditions` and all three ways of printing a rule always end. For
-  `factor`, that rests on checks that run on every call: a divisor or a lone group is passed over
-  unless it leaves less to nest.
-- None of them can panic, except by running out of memory or stack, or if a total overflows as
-  `factor` or `cost` works it out. Every index and lookup is proved.
+  rule, and a condition that only such lines have never appears.
+- `factor` fails exactly when two different conditions in the lines have the same text, even if one
+  is only in an absorbed line.
+- `factor` always ends. That's checked on every call: it skips any step that wouldn't leave less to
+  factor.
+- It can't panic, except by running out of memory or stack, or if a total overflows.
 
 With facts:
 - The rule and the lines give the same answer on every possible case.
@@ -228,13 +221,28 @@ With facts:
 - `factor_with_facts` fails exactly when the table of failures says, and with that kind of failure.
 - It always ends, and can only panic in the ways that `factor` can.
 
-The statements about results are about calls that return. The proofs cover any lines and costs, and
-are checked for one sample type of condition (proved.stet), or for `Int` in the case of a rule's own
-calls other than `short_outline`. They assume that a condition's cost and text are the same each
-time that they're asked for, and that your code for those ends and doesn't panic.
+For any rule, including one that you build by hand:
+- `accepts`, `cost` and `conditions` do what the table of calls says.
+- A wider page never makes the short outline take more lines.
+- A group that the short outline puts on one line never runs past the width. That's checked on every
+  call, by measuring the line. That the line is then printed just as it was measured is only tested.
+- The one-line form never has a line feed or any other control character (U+0000 to U+001F, or
+  U+007F). What's proved is that quoting leaves none in any text, and that the rule's own words add
+  none. That each condition's text goes through the quoting is only tested. Unicode's other line
+  breaks, such as U+2028, print as they are.
+- These calls and all three ways of printing always end. They can't panic, except by running out of
+  memory or stack, or if the total in `cost` overflows.
+
+The limits of all these proofs:
+- What they say about a result only applies if the call returns one.
+- They cover any lines and costs, but not every type of condition. Factoring and `short_outline` are
+  proved for a sample type that can have any text (proved.stet). A rule's other calls are proved for
+  `Int`.
+- They assume that a condition's cost and text are the same each time that they're asked for, and
+  that your code for those ends and doesn't panic.
 
 ## What's only tested
-- That common factors and at-least groups are found, and that the two checks above pass over none.
+- That common factors and at-least groups are found, and that none is skipped to make `factor` end.
   The proofs hold whatever the search proposes, so they don't say that the rule is short.
 - That a lone "any two of these four" is held to its plain answer, as described above.
 - All that facts take out of a rule: the conditions of dead lines, a column that never changes the
