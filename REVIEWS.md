@@ -1,5 +1,58 @@
 # Reviews
 
+## 2027-01-08, at cc7f3b6
+I looked where the review below didn't, and found one more bug, which is slowness with facts. No rule
+accepted a wrong case. The code hasn't changed, so that review's two bugs are still open.
+
+Every condition below costs 1, and the times are from `stet build`.
+
+### Bug
+**With facts, a table of 30 columns takes minutes if its lines leave most of them open.**
+- Input: the 30 columns [`q00 yes`, `q00 no`] to [`q29 yes`, `q29 no`], and 10,000 lines that each
+  name eight of them. This Python draws the lines:
+
+      r = random.Random(1)
+      [[f"q{c:02} {r.choice(['yes', 'no'])}" for c in r.sample(range(30), 8)] for _ in range(10000)]
+
+- Right answer: a rule within seconds. `factor` takes 1.5 s, and the search may give up on what's
+  too hard. README.md only warns about "hundreds of columns", and gives 22 s for 5,000 lines over
+  1,200 of them.
+- What it did: it returned the very rule that `factor` does, after 277 s. The first 5,000 lines took
+  79 s, against 0.7 s. Lines from decision trees are as slow: 7,625 leaves of 50 drawn trees, nine
+  levels deep over those columns, took 186 s, against 1.4 s, for a rule that's 13% cheaper.
+
+### For the owner to decide
+README.md allows each of these, but they could hurt a user. In a list such as `ab ac`, each letter
+is a condition and each word is a line.
+- **May facts leave "a or (a and e)" in a rule?** The lines `ab ac ae bce bdf bef cef def`, with the
+  scales [c, d, a] and [e, b], give `a or (a and e) or (e and at least 2 of (b, c, f))`. A reviewer
+  sees an absorbed line, which SPEC.md says the package removes. It's rare: I saw eight such rules.
+- **May an "or" keep a common factor in plain sight?** That's rare too. The lines `ab ae ag be df dg`,
+  with the scale [g, e, f], give `(a and g) or (d and g) or at least 2 of (a, b, e)`. Without facts,
+  the rule for `abcf abdg abeg abfg adeg adeh adgh bcdf bcef bdfh bdgh cdef cdfh` has
+  `(a and e) or (a and g)` in it.
+- **Should "from one country to any other" come out shorter?** Take the lines [from i, to j], for all
+  i and j that differ. With 27 countries the rule costs 582. Halving the countries again and again
+  gives one that costs 260. With 200 countries it's 30,293 against 3,088, and `factor` takes 168 s.
+- **Should the caller be told when the search gives up?** Draw lines as above, but 500 of them, each
+  naming three of 80 columns. They accept every possible case, but with the columns as facts the rule
+  names 1,013 conditions, so a reviewer can't see that it lets everyone in. Such tables of 400 lines
+  over 60 columns did give `always`.
+- **Should a failure's message escape its text?** `ListedTwice` prints a condition's line feed and
+  its terminal escape codes as they are, where every printed rule escapes them.
+
+### What else I tried
+All through a caller outside the project, and with no other failure.
+- 8,000 known policies, spelled out over columns, and half of them over a scale too. Each rule agreed
+  with its policy on every possible case. 7% cost more than the policy, by up to 2.4 times.
+- Over three million small tables, with and without facts, some at zero or the highest costs. I
+  searched their rules for needless groups, repeated or absorbed parts, and factors left in.
+- Conditions that are Bools, tuples, negative numbers, or variants that hold money or durations.
+  Facts with no lines, an empty line or a blank value. A `cost_of` that prints what it's asked.
+- About 200 large tables, for time: weighted scorecards, full exports with a few lines missing,
+  overlapping products, several scales, and postal codes by county. The slowest took 46 s.
+- Adding the package to a new project, where `stet prove deps` passes.
+
 ## 2027-01-07, at 92a9b4d
 I found two bugs, both in `factor_with_facts` on large tables. No rule accepted a wrong case.
 
