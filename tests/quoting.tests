@@ -135,3 +135,38 @@ test "a refusal goes by a condition's own text" {
   expect factor([line], _ => 1) fails SameText { text: "a, b\n" }
   expect "{rule_for([["never", `"never"`]])}" == `"\"never\"" and "never"`
 }
+
+// In the next tests `~` stands for a no-break space, both in a text and in what's printed.
+fn no_break(text: Str) -> Text { text.replace("~", "\u{a0}") }
+
+test "an \"or\" between no-break spaces is quoted on one line" {
+  rule = rule_for([[no_break("citizen~or~resident"), no_break("over~18")]])
+  expect "{rule}" == no_break(`"citizen~or~resident" and over~18`)
+  expect rule.outline() == no_break("all of:\n- citizen~or~resident\n- over~18")
+  expect rule.short_outline(80) == no_break("all of: citizen~or~resident, over~18")
+}
+
+test "a text that ends with a no-break space is quoted in every form" {
+  rule = rule_for([["adult"], [no_break("adult~")]])
+  expect "{rule}" == no_break(`adult or "adult~"`)
+  expect rule.outline() == no_break("any of:\n- adult\n- \"adult~\"")
+  expect rule.short_outline(80) == no_break(`any of: adult, "adult~"`)
+}
+
+test "a comma before a no-break space doesn't add a member to a list" {
+  rule = rule_for([[no_break("diabetes,~type 2")], ["smoker"]])
+  expect rule.short_outline(34) == no_break(`any of: "diabetes,~type 2", smoker`)
+  expect rule.short_outline(33) == no_break("any of:\n- diabetes,~type 2\n- smoker")
+}
+
+test "a heading with no-break spaces doesn't pass for a group" {
+  text = no_break(each("any~of:~a", "at~least 2~of: a"))
+  expect rule_for([[text]]).short_outline(80) == "\"{text}\""
+  expect both_forms(text) == (text, text)
+}
+
+test "Unicode's line breaks are escaped in every form" {
+  (text, printed) = each(("a\u{85}b\u{2028}c", `"a\x85b\u2028c"`), ("¡", "¡"))
+  rule = rule_for([[text]])
+  expect "{rule}" == printed and rule.outline() == printed and rule.short_outline(80) == printed
+}
