@@ -2,7 +2,9 @@
 
 // This doesn't use `is_control`, or a slip there would change the claims along with the code.
 pub spec fn has_no_controls(text: [u8]) -> Bool {
-  every byte in text { byte >= 0x20 and byte != 0x7f }
+  not text.has('\n') and every code in utf8_chars(text) {
+    code >= 0x20 and not (0x7f <= code <= 0x9f) and code != 0x2028 and code != 0x2029
+  }
 }
 
 pub fn for_outline(text: Str) -> Text {

@@ -14,7 +14,7 @@ const separators: List<Text> = [
 ]
 
 const headings: List<Text> = ["all of: ", "any of: ", "at least 2 of: "]
-const controls: List<Text> = ["\n", "\r", "\t", "\u{0}", "\u{1b}", "\u{7f}", "\u{85}"]
+const controls: List<Text> = ["\n", "\r", "\t", "\u{0}", "\u{1b}", "\u{7f}", "\u{85}", "\u{2028}"]
 const others: List<Text> = ["\"", "\\", "n", "x1b", "2", "é"]
 const scraps = words + separators + headings + controls + others
 
@@ -49,6 +49,11 @@ fn read_escape(edit rest: Str) -> Char {
       digits = "{next_char(edit rest)}{next_char(edit rest)}"
       Char(u8(digits.parse_digits(16) else panic("two digits were expected")))
     }
+    'u' => {
+      digits = List.filled_by(4, _ => "{next_char(edit rest)}").join("")
+      code = digits.parse_digits(16) else panic("four digits were expected")
+      Char.of(u32(code)) else panic("a character was expected")
+    }
     else => panic("an escape was expected")
   }
 }
@@ -66,7 +71,8 @@ fn read_quoted(edit rest: Str) -> Text {
 fn read_condition(printed: Str) -> Rule<Text> {
   // A reader can't see an empty text, a space at either end, or a control character.
   expect not printed.is_empty() and printed == printed.trim()
-  expect printed.bytes.all(byte => byte >= 0x20 and byte != 0x7f)
+  expect not printed.has_controls()
+  expect not printed.contains("\u{2028}") and not printed.contains("\u{2029}")
 
   var rest = printed.strip_prefix("\"") else return :condition(printed)
   text = read_quoted(edit rest)
@@ -207,5 +213,43 @@ test "any text of up to two scraps reads back, alone and in each place in a grou
       expect read_short_outline(rule.short_outline(0)) == rule
       expect read_short_outline(rule.short_outline(1000)) == rule
     }
+  }
+}
+
+const spaces = (
+  " \u{a0}\u{1680}\u{2000}\u{2001}\u{2002}\u{2003}\u{2004}\u{2005}\u{2006}\u{2007}"
+    + "\u{2008}\u{2009}\u{200a}\u{202f}\u{205f}\u{3000}"
+).char_list()
+
+// A reader can't tell one kind of space from another.
+fn as_seen(printed: Str) -> Text {
+  printed.char_list().map(char => if spaces.has(char) { " " } else { "{char}" }).join("")
+}
+
+// Puts a drawn kind of space in the place of each plain one.
+fn respaced(rule: Rule<Text>, edit rng: random.Rng) -> Rule<Text> {
+  match rule {
+    :condition(text) => {
+      var changed = ""
+      for char in text.chars {
+        changed.push_char(if char == ' ' { spaces[rng.below(spaces.size)] } else { char })
+      }
+
+      :condition(changed)
+    }
+    :all_of(parts) => :all_of(parts.map(part => respaced(part, edit rng)))
+    :any_of(parts) => :any_of(parts.map(part => respaced(part, edit rng)))
+    :at_least(needed, parts) => :at_least(needed, parts.map(part => respaced(part, edit rng)))
+  }
+}
+
+test "each form reads back as its rule to someone who takes all spaces for the same" (seed: u64) {
+  var rng = random.new(seed)
+  rule = drawn_rule(seed, misleading_texts(seed))
+  printed = respaced(rule, edit rng)
+  expect read_line(as_seen("{printed}")) == rule
+  expect read_outline(as_seen(printed.outline())) == rule
+  for width in [0, 40, 1000] {
+    expect read_short_outline(as_seen(printed.short_outline(width))) == rule
   }
 }
