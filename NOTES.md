@@ -1,14 +1,7 @@
 # Notes
 
 ## Open questions
-- **Are quotes the right way to keep the short outline unambiguous?** Its ticket doesn't mention
-  them, but without them two kinds of text would break rule 8. So those two are quoted, as README.md
-  says: a text with `, ` in a list on one line, and a text like `any of: a, b` on a line of its own.
-  A list with such a comma could instead stay on several lines.
-- **Should a text that begins with a heading be quoted in more places?** It's left bare wherever it
-  can only be a condition: in `outline()`, which has to stay as it is, and in a list on one line, as
-  in `all of: adult, any of: a, b`, which has three conditions. A reviewer could still take either
-  for a group.
+None.
 
 ## Rules that must always hold
 1. The nested rule accepts exactly the cases that my lines accept. With facts, that goes for every
@@ -26,7 +19,8 @@
      or costs the same and names fewer conditions, each counted as often as it appears.
 7. Factoring always ends, and only panics if it runs out of memory or stack, or a total overflows.
 8. Whatever my conditions' texts are, each printed form of a returned rule reads back as that rule
-   and no other, with every text exactly as it was.
+   and no other, with every text exactly as it was. No text passes for part of the rule by any of the
+   spaces that README.md lists, and none of its control characters is shown bare.
 9. Facts never make the rule worse. I get the very rule that I'd get without them, unless the new
    one is cheaper, or costs the same and names fewer conditions, counting repeats.
 10. In the short outline, a group that's put on one line never runs past the width.

@@ -160,7 +160,7 @@ A condition's text is quoted where it could pass for part of the rule, or for an
 - is empty, or is exactly `always` or `never`;
 - begins with a space or a double quote;
 - ends with a space or a colon; or
-- has a control character, which here means U+0000 to U+001F, or U+007F.
+- has a control character, which here means U+0000 to U+001F, U+007F to U+009F, U+2028 or U+2029.
 
 The one-line form also quotes a text that has:
 - a comma, a parenthesis or a double quote anywhere; or
@@ -173,12 +173,19 @@ The short outline also quotes a text that:
 - begins with `all of:`, `any of:` or `at least N of:` and then a space, on a line of its own, as in
   `- "any of: a, b"`. N is any run of digits. This goes for every width.
 
+Wherever these rules speak of a space, even inside a heading, these count too: U+00A0, U+1680, U+2000
+to U+200A, U+202F, U+205F and U+3000. Each still prints as it is.
+
 Every other text prints as it is. All this also goes for a rule that's a single condition, and for
 one that you build by hand.
 
+**Quoting doesn't show all that's hidden.** Other invisible characters, such as a zero-width space or
+a mark that changes the direction of text, stay as they are. So do different texts that look alike,
+such as `Köln` with its ö as one code point and as two.
+
 Inside the quotes, a double quote is written `\"`, a backslash `\\`, a line feed `\n`, a carriage
-return `\r` and a tab `\t`. Any other control character is `\x` and two small hexadecimal digits, as
-in `\x1b`. All else is left as it is.
+return `\r` and a tab `\t`. U+2028 and U+2029 are `\u2028` and `\u2029`. Any other control character
+is `\x` and two small hexadecimal digits, as in `\x1b` or `\x85`. All else is left as it is.
 
 ## When a group stays whole
 A lone "any two of these four" is never broken up for a rule that's no easier to read. Drop the
@@ -226,18 +233,17 @@ For any rule, including one that you build by hand:
 - A wider page never makes the short outline take more lines.
 - A group that the short outline puts on one line never runs past the width. That's checked on every
   call, by measuring the line. That the line is then printed just as it was measured is only tested.
-- The one-line form never has a line feed or any other control character (U+0000 to U+001F, or
-  U+007F). What's proved is that quoting leaves none in any text, and that the rule's own words add
-  none. That each condition's text goes through the quoting is only tested. Unicode's other line
-  breaks, such as U+2028, print as they are.
+- The one-line form never has a line feed or any other control character, as listed above. What's
+  proved is that quoting leaves none in any text, and that the rule's own words add none. That each
+  condition's text goes through the quoting is only tested.
 - These calls and all three ways of printing always end. They can't panic, except by running out of
   memory or stack, or if the total in `cost` overflows.
 
 The limits of all these proofs:
 - What they say about a result only applies if the call returns one.
-- They cover any lines and costs, but not every type of condition. Factoring and `short_outline` are
-  proved for a sample type that can have any text (proved.stet). A rule's other calls are proved for
-  `Int`.
+- They cover any lines and costs, but not every type of condition. Factoring, `short_outline` and
+  the one-line form are proved for a sample type that can have any text (proved.stet). A rule's other
+  calls are proved for `Int`.
 - They assume that a condition's cost and text are the same each time that they're asked for, and
   that your code for those ends and doesn't panic.
 

@@ -178,6 +178,8 @@ pub proof fn order_is_ignored_with_facts(
   }
 }
 
+pub fn show_samples(rule: Rule<Sample>) -> Text { rule.text() }
+
 pub fn outline_samples(rule: Rule<Sample>, width: Size) -> Text { rule.short_outline(width) }
 
 // A wider page never makes the short outline take more lines.

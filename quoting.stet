@@ -1,8 +1,10 @@
 // Quotes a condition's text where it could pass for part of the printed rule, or for another text.
 
+part proofs/quoting
+
 // This doesn't use `is_control`, or a slip there would change the claims along with the code.
 pub spec fn has_no_controls(text: [u8]) -> Bool {
-  not text.has('\n') and every code in utf8_chars(text) {
+  is_utf8(text) and every code in utf8_chars(text) {
     code >= 0x20 and not (0x7f <= code <= 0x9f) and code != 0x2028 and code != 0x2029
   }
 }
@@ -24,7 +26,7 @@ pub fn for_short_outline(text: Str) -> Text {
 pub fn for_plain_list(text: Str) -> Text {
   claim has_no_controls(result)
 
-  if misleads_anywhere(text) or text.contains(", ") { quoted(text) } else { text }
+  if misleads_anywhere(text) or as_seen(text).contains(", ") { quoted(text) } else { text }
 }
 
 pub fn for_one_line(text: Str) -> Text {
@@ -34,29 +36,56 @@ pub fn for_one_line(text: Str) -> Text {
 }
 
 fn misleads_anywhere(text: Str) -> Bool {
+  seen = as_seen(text)
   text is "" | "always" | "never"
-    or text.starts_with(" ")
-    or text.starts_with("\"")
-    or text.ends_with(" ")
-    or text.ends_with(":")
-    or text.bytes.any(byte => is_control(Char(byte)))
+    or seen.starts_with(" ")
+    or seen.starts_with("\"")
+    or seen.ends_with(" ")
+    or seen.ends_with(":")
+    or has_control(text)
 }
 
 fn misleads_on_one_line(text: Str) -> Bool {
   text.bytes.any(byte => byte is ',' | '(' | ')' | '"')
-    or text.split(' ').any(word => word.lower_ascii() is "and" | "or" | "and/or")
+    or as_seen(text).split(' ').any(word => word.lower_ascii() is "and" | "or" | "and/or")
 }
 
 fn starts_like_a_group(text: Str) -> Bool {
-  (before, after) = text.cut_text(" of: ")
+  seen = as_seen(text)
+  (before, after) = seen.cut_text(" of: ")
   if after is none { return false }
 
   needed = before.strip_prefix("at least ") else return before is "all" | "any"
   not needed.is_empty() and needed.bytes.all(byte => byte.is_digit())
 }
 
-// `Str.has_controls` won't do, since it also counts U+0080 to U+009F.
-fn is_control(char: Char) -> Bool { char is '\u{0}'..='\u{1f}' | '\u{7f}' }
+// A reviewer can't tell one kind of space from another, so this makes them all plain.
+fn as_seen(text: Str) -> Text {
+  var seen = ""
+  for char in text.chars {
+    seen.push_char(if is_space(char) { ' ' } else { char })
+  }
+
+  seen
+}
+
+fn is_space(char: Char) -> Bool { char.is_space() and not is_control(char) }
+
+fn has_control(text: Str) -> Bool {
+  claim result or has_no_controls(text)
+
+  for char in text.chars {
+    invariant if has_no_controls(_rest) { has_no_controls(text) }
+
+    if is_control(char) { return true }
+  }
+
+  false
+}
+
+fn is_control(char: Char) -> Bool {
+  char is '\u{0}'..='\u{1f}' | '\u{7f}'..='\u{9f}' | '\u{2028}' | '\u{2029}'
+}
 
 fn quoted(text: Str) -> Text {
   claim has_no_controls(result)
@@ -75,6 +104,8 @@ fn escaped(char: Char) -> Text {
     '\n' => `\n`
     '\r' => `\r`
     '\t' => `\t`
+    '\u{2028}' => `\u2028`
+    '\u{2029}' => `\u2029`
     else => if is_control(char) { `\x` + Int(char).hex(2) } else { "{char}" }
   }
 }

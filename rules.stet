@@ -112,10 +112,32 @@ fn one_line<C: Owned + Shown>(rule: Rule<C>) -> Text {
     :condition(condition) => quoting.for_one_line("{condition}")
     :all_of([]) => "always"
     :any_of([]) => "never"
-    :all_of(parts) => parts.map(operand).join(" and ")
-    :any_of(parts) => parts.map(operand).join(" or ")
-    :at_least(needed, parts) => "at least {needed} of ({parts.map(one_line).join(", ")})"
+    :all_of(parts) => joined(parts.map(operand), " and ")
+    :any_of(parts) => joined(parts.map(operand), " or ")
+    :at_least(needed, parts) => "{at_least(needed)} ({members(parts)})"
   }
+}
+
+fn members<C: Owned + Shown>(parts: [Rule<C>]) -> Text {
+  claim has_no_controls(result)
+
+  joined(parts.map(one_line), ", ")
+}
+
+fn at_least(needed: Size) -> Text {
+  claim has_no_controls(result)
+
+  words = "at least {needed} of"
+  proof quoting.ascii_has_no_controls(words)
+  words
+}
+
+fn joined(texts: [Text], separator: Str) -> Text {
+  proved require has_no_controls(separator), every text in texts { has_no_controls(text) }
+  claim has_no_controls(result)
+
+  proof quoting.joining_adds_no_controls(texts.map(text => text.bytes), separator)
+  texts.join(separator)
 }
 
 // A nested "and" or "or" always gets parentheses, so a reviewer needn't know which binds tighter.
@@ -139,7 +161,7 @@ pub fn Rule.outline<C: Owned + Shown>(self) -> Text {
     :any_of([]) => "never"
     :all_of(parts) => "all of:{items(parts)}"
     :any_of(parts) => "any of:{items(parts)}"
-    :at_least(needed, parts) => "at least {needed} of:{items(parts)}"
+    :at_least(needed, parts) => "{at_least(needed)}:{items(parts)}"
   }
 }
 
@@ -171,7 +193,7 @@ fn short_lines<C: Owned + Shown>(rule: Rule<C>, margin: Str, width: Size) -> Lis
     :any_of([]) => ["{margin}never"]
     :all_of(parts) => group_lines("all of:", parts, margin, width)
     :any_of(parts) => group_lines("any of:", parts, margin, width)
-    :at_least(needed, parts) => group_lines("at least {needed} of:", parts, margin, width)
+    :at_least(needed, parts) => group_lines("{at_least(needed)}:", parts, margin, width)
   }
 }
 
@@ -230,5 +252,5 @@ fn plain_list<C: Owned + Shown>(parts: [Rule<C>]) -> Text? {
     texts.push(quoting.for_plain_list("{condition}"))
   }
 
-  texts.join(", ")
+  joined(texts, ", ")
 }

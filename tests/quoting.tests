@@ -66,23 +66,38 @@ test "texts that only the one-line form quotes" {
 
 test "texts that only come close to needing quotes print as they are" {
   keywords: List<Text> = ["Always", "NEVER", "never late", "at least 2 of", "any of"]
-  joining_words: List<Text> = ["band", "andor", "or/and", "and/", "or.", "a\u{a0}or\u{a0}b"]
-  marks: List<Text> = [":a", "a: b", "a  b", "- a", "'a'", "[a]", `\n`, "\u{a0}", "\u{2028}"]
+  joining_words: List<Text> = ["band", "andor", "or/and", "and/", "or.", "a\u{200b}or\u{200b}b"]
+  marks: List<Text> = [":a", "a: b", "a  b", "- a", "'a'", "[a]", `\n`, "\u{200b}", "\u{feff}"]
   for text in keywords + joining_words + marks { expect both_forms(text) == (text, text) }
 }
 
 test "both forms escape a text in the same way" {
-  printed = `"\"\\\n\r\t\x00\x1f\x7f'{é` + "\u{85}\u{2028}😀\""
+  printed = `"\"\\\n\r\t\x00\x1f\x7f'{é\x85\u2028😀"`
   expect both_forms("\"\\\n\r\t\u{0}\u{1f}\u{7f}'\{é\u{85}\u{2028}😀") == (printed, printed)
 }
 
-test "the control characters are U+0000 to U+001F, and U+007F" {
-  quoted_codes = List.filled_by(256, code => code).filter(code => {
-    text = "a{Char(u8(code))}b"
+fn codes_from(first: Int, last: Int) -> List<Int> {
+  List.filled_by(last - first + 1, at => first + at)
+}
+
+// The characters up to U+FFFF that make the outline quote a text, between an "a" and `ending`.
+fn quoted_codes(ending: Str) -> List<Int> {
+  codes_from(0, 0xffff).filter(code => {
+    text = "a{Char.of(u32(code)) else return false}{ending}"
     both_forms(text).1 != text
   })
+}
 
-  expect quoted_codes == List.filled_by(0x20, code => code) + [0x7f]
+const control_codes = codes_from(0, 0x1f) + codes_from(0x7f, 0x9f) + [0x2028, 0x2029]
+
+test "the control characters are U+0000 to U+001F, U+007F to U+009F, U+2028 and U+2029" {
+  expect quoted_codes("b") == control_codes
+  expect both_forms("\u{80}\u{9f}\u{2029}").0 == `"\x80\x9f\u2029"`
+}
+
+test "the spaces are just those that README.md lists" {
+  spaces = codes_from(0x2000, 0x200a) + [0x20, 0xa0, 0x1680, 0x202f, 0x205f, 0x3000]
+  expect quoted_codes("") == (control_codes + spaces + [Int(':')]).sorted()
 }
 
 test "a comma in a text doesn't add a member to a list, and its quotes count toward the width" {
