@@ -2,6 +2,7 @@
 
 import factoring { Fact, Rule, factor, factor_with_facts }
 
+import ./helpers { lines_of }
 import ./nested_rules { lines_for }
 
 const facts: List<Fact<Text>> = [
@@ -99,4 +100,13 @@ test "the README's example, and what goes wrong if its column lacks a value" {
   incomplete = facts[1..].list() + [:column(["plus", "pro"])]
   expect "{factor_with_facts(lines_in(table), incomplete, _ => 1)}"
     == "over 65 or pro or (annual and over 18)"
+}
+
+test "a line that's absorbed once the rule is pruned doesn't show" {
+  scales = lines_of("cda eb").map(steps => Fact<Char>.scale(steps))
+  table = "ab ac ae bce bdf bef cef def"
+  expect "{factor_with_facts(lines_of(table), scales, _ => 1)}"
+    == "a or (e and at least 2 of (b, c, f))"
+  expect "{factor_with_facts(lines_of("{table} eg"), scales, _ => 1)}"
+    == "a or (e and (g or at least 2 of (b, c, f)))"
 }
