@@ -6,7 +6,7 @@ import random
 import ./fact_tables {
   accept, columns_of, drawn_facts, drawn_lines, letters, possible_cases, scales_of, spelled_out,
 }
-import ./helpers { is_tidy }
+import ./helpers { has_absorbed_part, is_tidy }
 
 type Job { lines: List<List<Char>>, facts: List<Fact<Char>>, costs: List<u32> }
 
@@ -137,6 +137,7 @@ test "no group is needless, and shorter parts come first" (seed: u64) {
   for job in drawn_jobs(seed) {
     rule = job.rule()
     expect rule is :all_of([]) | :any_of([]) or is_tidy(rule)
+    expect not has_absorbed_part(rule)
     for piece in pieces_of(rule) {
       expect parts_of(piece).map(part => (part.conditions().size, part.conditions())).is_sorted()
     }

@@ -40,6 +40,7 @@ pub fn check_promises(lines: [List<Char>], cost_of: fn(Char) -> u32) {
 
   expect factor(lines.reversed(), cost_of) == rule
   expect rule is :all_of([]) | :any_of([]) or is_tidy(rule)
+  expect not has_absorbed_part(rule)
 }
 
 // No group is too small to need, repeats its parent's word, or is an "and" or an "or" in disguise.
@@ -49,5 +50,30 @@ pub fn is_tidy(rule: Rule<Char>) -> Bool {
     :all_of(parts) => parts.size > 1 and parts.all(part => part is not :all_of(_) and is_tidy(part))
     :any_of(parts) => parts.size > 1 and parts.all(part => part is not :any_of(_) and is_tidy(part))
     :at_least(needed, parts) => 1 < needed < parts.size and parts.all(is_tidy)
+  }
+}
+
+// Whether, at any depth, a part of an "or" is another of its parts with more required, or a part of
+// an "and" is another with more allowed. A repeated part counts too.
+pub fn has_absorbed_part<C: Copy + Owned + Shown>(rule: Rule<C>) -> Bool {
+  terms = match rule {
+    :condition(_) => return false
+    :at_least(_, parts) => return parts.any(part => has_absorbed_part(part))
+    :any_of(parts) => parts.map(part => if part is :all_of(inner) { inner } else { [part].list() })
+    :all_of(parts) => parts.map(part => if part is :any_of(inner) { inner } else { [part].list() })
+  }
+
+  sets = terms.map(own => Set.of(own.map(term => in_any_order(term))))
+  sets.any(set => sets.count(other => set.has_all(other)) > 1)
+    or (rule is :any_of(parts) | :all_of(parts) and parts.any(part => has_absorbed_part(part)))
+}
+
+// Two rules give the same text if they only differ in the order of their parts.
+fn in_any_order<C: Owned + Shown>(rule: Rule<C>) -> Text {
+  match rule {
+    :condition(condition) => "{condition}"
+    :all_of(parts) => "all {parts.map(part => in_any_order(part)).sorted()}"
+    :any_of(parts) => "any {parts.map(part => in_any_order(part)).sorted()}"
+    :at_least(needed, parts) => "{needed} {parts.map(part => in_any_order(part)).sorted()}"
   }
 }
