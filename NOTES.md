@@ -1,7 +1,9 @@
 # Notes
 
 ## Open questions
-None.
+- **How far does "absorbs" go in rule 12?** It goes by the parts as they're written, as it does for
+  lines. So `(b and e) or ((b or d) and (c or e))` may stay, though its first part adds nothing. That
+  showed in one of 800,000 drawn tables with facts.
 
 ## Rules that must always hold
 1. The nested rule accepts exactly the cases that my lines accept. With facts, that goes for every
@@ -25,6 +27,8 @@ None.
    one is cheaper, or costs the same and names fewer conditions, counting repeats.
 10. In the short outline, a group that's put on one line never runs past the width.
 11. A wider page never makes the short outline take more lines.
+12. With or without facts, and at any depth, no part of an "or" is another of its parts with more
+    required, and no part of an "and" is another of its parts with more allowed.
 
 ## Other rules
 - No lines give the rule "never", which is an empty `any_of`. An empty line gives "always", which is

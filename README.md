@@ -51,6 +51,9 @@ fails with `SameText` if two different ones have the same text, even if one is o
 line. Unless you give facts, each is taken as an independent yes or no: the package never guesses
 that "over 65" implies "over 18", or that "not a member" is the opposite of "member".
 
+With or without facts, no "or" or "and" has a part that another of its parts absorbs, as in
+`a or (a and e)` or `a and (a or e)`. That goes for any depth, and `a` may be a group.
+
 The search is greedy, so the rule is short but not always the cheapest possible. A table of 60 lines
 takes about 2 ms, and one of 1,000 short lines up to a second or two. Time grows roughly with the
 square of the size: random tables of 5,000 lines took up to 10 seconds, and 5,000 overlapping runs
@@ -254,6 +257,7 @@ The limits of all these proofs:
 - All that facts take out of a rule: the conditions of dead lines, a column that never changes the
   answer, and what no "and" or "or" has among its own parts. Also that facts which name no condition
   in the lines change nothing. Drawn tables of ten conditions are tried on every possible case.
+- That no part of an "or" or an "and" absorbs another.
 - Which text a failure gives.
 - That if some rule for the lines names each condition only once, `factor` returns such a rule.
 - The order of a group's parts, and that no group is needless, as NOTES.md gives them.

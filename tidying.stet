@@ -1,12 +1,13 @@
-// Takes out of a rule what the facts make needless among each group's own parts. Each change only
-// removes conditions, so a rule that's changed is always easier to read.
+// Takes out of a rule what the facts, or another part, make needless among each group's own parts.
+// It only removes conditions and reorders parts, so a rule that loses a part is easier to read.
 
 import ./building { constant, is_within }
 import ./fact_index { FactIndex }
 import ./lines { is_below }
 import ./rules { Rule, is_met_in, mentions, mentions_in }
 
-// The rule may have "always" and "never" among its parts, and the result doesn't.
+// The rule may have "always" and "never" among its parts, and the result doesn't. Each group in the
+// result is in the standard order.
 pub fn tidied(rule: Rule<Size>, index: FactIndex) -> Rule<Size> {
   proved require is_below(mentions(rule), index.count())
   claim is_within(mentions(result), mentions(rule))
@@ -58,7 +59,7 @@ fn tidy_group(needed: Size, parts: [Rule<Size>], index: FactIndex) -> Rule<Size>
   if missing > open.size { return constant(false) }
   if missing == open.size { return tidy_and(open, index) }
   if missing == 1 { return tidy_or(open, index) }
-  :at_least(missing, open)
+  :at_least(missing, in_standard_order(open))
 }
 
 fn tidy_and(parts: [Rule<Size>], index: FactIndex) -> Rule<Size> {
@@ -100,7 +101,7 @@ fn tidy_and(parts: [Rule<Size>], index: FactIndex) -> Rule<Size> {
     strongest.push(factor)
   }
 
-  building.all_of(strongest)
+  building.all_of(in_standard_order(strongest))
 }
 
 fn tidy_or(parts: [Rule<Size>], index: FactIndex) -> Rule<Size> {
@@ -142,7 +143,7 @@ fn tidy_or(parts: [Rule<Size>], index: FactIndex) -> Rule<Size> {
     weakest.push(side)
   }
 
-  building.any_of(weakest)
+  building.any_of(in_standard_order(weakest))
 }
 
 // The parts that are single conditions.
@@ -155,7 +156,8 @@ fn own_conditions(parts: [Rule<Size>]) -> List<Size> {
   parts.filter_map(part => if part is :condition(number) { number } else { none })
 }
 
-// It doesn't look inside a group.
+// Whether `first` is `second`, a higher step of its scale, an "and" that adds to it, or an "or"
+// that it adds to. Both have been tidied.
 fn implies(first: Rule<Size>, second: Rule<Size>, index: FactIndex) -> Bool {
   proved require is_below(mentions(first), index.count()), is_below(mentions(second), index.count())
   claim every case: List<Size> {
@@ -164,7 +166,37 @@ fn implies(first: Rule<Size>, second: Rule<Size>, index: FactIndex) -> Bool {
 
   if first is :condition(one) and second is :condition(other) {
     index.implies(one, other)
+  } else if first is :all_of(factors) and second is :all_of(fewer) {
+    fewer.all(factor => factors.has(factor))
+  } else if first is :any_of(fewer) and second is :any_of(sides) {
+    fewer.all(side => sides.has(side))
   } else {
     first == second
+      or (first is :all_of(factors) and factors.has(second))
+      or (second is :any_of(sides) and sides.has(first))
+  }
+}
+
+// Groups that have the same parts are equal once they're in this order. The reading order won't do,
+// since it can't tell "a and b" from "a or b".
+fn in_standard_order(parts: [Rule<Size>]) -> List<Rule<Size>> {
+  claim result.size == parts.size and is_within(mentions_in(result), mentions_in(parts))
+  claim every case: List<Size> {
+    result.count(part => is_met_in(part, case)) == parts.count(part => is_met_in(part, case))
+  }
+
+  ordered = parts.sorted_by(encoded)
+  proof building.counts_add_up(parts)
+  proof building.counts_add_up(ordered)
+  ordered
+}
+
+// No two tidied rules give the same numbers.
+fn encoded(rule: Rule<Size>) -> List<Size> {
+  match rule {
+    :condition(number) => [0, number]
+    :all_of(parts) => [parts.size, parts.size] + parts.flat_map(encoded)
+    :any_of(parts) => [parts.size, 1] + parts.flat_map(encoded)
+    :at_least(needed, parts) => [parts.size, needed] + parts.flat_map(encoded)
   }
 }
