@@ -69,7 +69,7 @@ fn best_rule<C: Key + Copy + Owned + Shown>(
 
   prices = conditions.map(condition => cost_in(costs, condition))
   live = shortening.live_lines(lines, index)
-  needed = shortening.needed_lines(live, index, prices)
+  needed = shortening.needed_lines(live, index, prices, shortening.budget_for(live))
 
   alive = shortening.without_dead_conditions(plain, live)
   proof dead_conditions_change_nothing(alive, plain, live, lines, index)

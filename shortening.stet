@@ -63,15 +63,14 @@ pub fn live_lines(lines: [Line], index: FactIndex) -> List<Line> {
   without_covered(possible, index, 0)
 }
 
+// What each question may spend.
+pub fn budget_for(live: [Line]) -> i128 { plus(mention_count(live), live.size + spare_budget) }
+
 // Returns fewer and shorter lines that accept the same possible cases as the live ones.
-pub fn needed_lines(live: [Line], index: FactIndex, prices: [u32]) -> List<Line> {
+pub fn needed_lines(live: [Line], index: FactIndex, prices: [u32], budget: i128) -> List<Line> {
   proved require are_below(live, index.count()), prices.size == index.count()
   claim are_drawn_from(result, live)
   claim agree(result, live, index)
-
-  // If all the lines name the same columns, a question looks at each line once for each column and
-  // once more at most. So it never runs out, and a column that changes no answer is always dropped.
-  budget = plus(mention_count(live), live.size + spare_budget)
 
   cheapest_first = widened(live, index, prices, budget)
     .sorted_by(line => (line.sum(number => Int(prices[number])), line.size))
