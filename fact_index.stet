@@ -116,6 +116,13 @@ pub fn FactIndex.column_of(self, number: Size) -> [Size]? {
   if @places[number] is :value_of(column) { @columns[column] } else { none }
 }
 
+// Which of the columns lists this condition.
+pub fn FactIndex.column_number(self, number: Size) -> Size? {
+  proved require number < @count()
+
+  if @places[number] is :value_of(column) { column } else { none }
+}
+
 pub fn FactIndex.share_a_column(self, first: Size, second: Size) -> Bool {
   proved require first < @count(), second < @count()
   claim every case: List<Size> {

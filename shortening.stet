@@ -66,15 +66,28 @@ pub fn live_lines(lines: [Line], index: FactIndex) -> List<Line> {
 // What each question may spend.
 pub fn budget_for(live: [Line]) -> i128 { plus(mention_count(live), live.size + spare_budget) }
 
-// Returns fewer and shorter lines that accept the same possible cases as the live ones.
+// Returns fewer and shorter lines that accept the same possible cases as the live ones. `budget`
+// only applies if some line leaves a column open.
 pub fn needed_lines(live: [Line], index: FactIndex, prices: [u32], budget: i128) -> List<Line> {
   proved require are_below(live, index.count()), prices.size == index.count()
   claim are_drawn_from(result, live)
   claim agree(result, live, index)
 
-  cheapest_first = widened(live, index, prices, budget)
+  // If the lines spell out their columns, each try that succeeds stands for a line of its own, and
+  // the first that fails ends the question. So no question takes exponential time.
+  allowed = if spell_out_columns(live, index) { i128.max_value() } else { budget }
+
+  cheapest_first = widened(live, index, prices, allowed)
     .sorted_by(line => (line.sum(number => Int(prices[number])), line.size))
-  without_covered(cheapest_first, index, budget)
+  without_covered(cheapest_first, index, allowed)
+}
+
+// Whether every line has a value from each column that the lines use.
+fn spell_out_columns(live: [Line], index: FactIndex) -> Bool {
+  proved require are_below(live, index.count())
+
+  Set.of(live.map(line => line.filter_map(number => index.column_number(number)).sorted())).size
+    <= 1
 }
 
 // Drops from each line its lower steps, and then the values that it needn't name.
