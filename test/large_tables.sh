@@ -2,4 +2,5 @@
 # Each of these tables has to be factored with its facts within 10 s.
 set -e
 stet build test/large/main.stet -o tmp/large
-tmp/large postal_codes adults_by_code
+tmp/large postal_codes adults_by_code every_code billing_by_code plan_by_code
+tmp/large code_and_permit code_or_permit two_large_columns

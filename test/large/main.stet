@@ -1,15 +1,16 @@
 // Factors tables that are too large for `stet test`, which doesn't optimize. It takes their names,
 // and fails unless each gives the right rule in time.
 
-import factoring { Fact, Rule, factor_with_facts }
+import factoring { Fact, Rule, factor, factor_with_facts }
 import tasks
 
 type Problem = no_such_table(Text) | wrong_rule
 
+// If no rule is expected, any will do that costs no more than the one without facts.
 data Job {
   lines: List<List<Text>>,
   columns: List<List<Text>>,
-  expected: Text,
+  expected: Text? = none,
   time_limit: Duration = 10s,
 }
 
@@ -40,30 +41,43 @@ fn two_majorities() -> Job {
   }
 }
 
-fn codes(count: Int) -> List<Text> { List.filled_by(count, code => code.zero_pad(5)) }
+const codes = List.filled_by(41_000, code => code.zero_pad(5))
+const permits = codes.map(code => "permit {code}")
 
-fn postal_codes() -> Job {
+// Each of the first 40,000 codes has the lines that `lines_for` gives for its position.
+fn by_code(other_columns: [List<Text>], lines_for: fn(Int) -> List<List<Text>>) -> Job {
   Job {
-    lines: codes(40_000).map(code => [code].list()),
-    columns: [codes(41_000)],
-    expected: codes(40_000).join(" or "),
+    lines: List.filled_by(40_000, at => lines_for(at)).flatten(),
+    columns: other_columns + [codes],
   }
 }
 
-fn adults_by_code() -> Job {
-  job = postal_codes()
-  Job {
-    ..job,
-    lines: job.lines.map(line => line + ["adult"]),
-    expected: "adult and ({job.expected})",
-  }
-}
+fn any_code() -> Text { codes[..40_000].join(" or ") }
 
 fn job_named(name: Str) -> Job {
   match name {
     "two_majorities" => two_majorities()
-    "postal_codes" => postal_codes()
-    "adults_by_code" => adults_by_code()
+    "postal_codes" => Job { ..by_code([], at => [[codes[at]]]), expected: any_code() }
+    "adults_by_code" => Job {
+      ..by_code([], at => [[codes[at], "adult"]]),
+      expected: "adult and ({any_code()})",
+    }
+    "every_code" => Job {
+      lines: codes.map(code => [code].list()),
+      columns: [codes],
+      expected: "always",
+    }
+    "billing_by_code" => Job {
+      ..by_code([["annual", "monthly"]], at => [[codes[at], "annual"], [codes[at], "monthly"]]),
+      expected: any_code(),
+    }
+    "plan_by_code" => Job {
+      lines: codes.map(code => [code, if code < "40000" { "basic" } else { "pro" }].list()),
+      columns: [codes, ["basic", "pro"]],
+    }
+    "code_and_permit" => by_code([], at => [[codes[at], permits[at]]])
+    "code_or_permit" => by_code([], at => [[codes[at]], [permits[at]]])
+    "two_large_columns" => by_code([permits], at => [[codes[at], permits[at]]])
     else => fail Problem.no_such_table(name)
   }
 }
