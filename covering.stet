@@ -3,30 +3,68 @@
 // An exact answer can take exponential time, so each question has a budget: the number of lines
 // that it may look at while it tries columns value by value. Once that's spent, the answer is no.
 
+import ./catalog { Catalog }
 import ./fact_index { FactIndex }
-import ./lines { Line, are_below, asks_for_all, is_below }
+import ./lines { Line, any_holds, are_below, asks_for_all, is_below }
 import ./tables { some_line_holds }
 
-// Even with no budget, it finds a line that covers `line` alone.
-pub fn is_covered(line: Line, others: [Line], index: FactIndex, budget: i128) -> Bool {
-  proved require is_below(line, index.count()), are_below(others, index.count())
-  claim every case: List<Size> {
-    if result and index.allows(case) and asks_for_all(case, line) { some_line_holds(others, case) }
+// Which way a question goes through a catalog's lines.
+pub type Order = oldest_first | newest_first
+
+// `others` accept every possible case of `line`.
+pub spec fn cover(others: [Line], line: [Size], index: FactIndex) -> Bool {
+  every case: List<Size> {
+    if index.allows(case) and asks_for_all(case, line) { some_line_holds(others, case) }
   }
+}
 
-  standings = index.standings_given(line)
+// Whether a single one of `others` covers `line`. That takes no budget.
+pub fn is_covered_by_one(line: Line, others: Catalog, index: FactIndex) -> Bool {
+  proved require is_below(line, index.count()), are_below(others.lines, index.count())
+  claim if result { cover(others.lines, line, index) }
 
-  // What's left of each line that could help, once the implied conditions are taken out.
+  implied = index.implied_by(line)
+  holding = index.marked(implied)
+  some_row_holds(others.lines, others.rows_led_by(none), holding)
+    or implied.any(number => some_row_holds(others.lines, others.rows_led_by(number), holding))
+}
+
+fn some_row_holds(lines: [Line], rows: [Size], holding: [Bool]) -> Bool {
+  proved require is_below(rows, lines.size), are_below(lines, holding.size)
+  claim if result { any_holds(lines, holding) }
+
+  rows.any(row => lines[row].all(number => holding[number]))
+}
+
+pub fn is_covered(
+  line: Line,
+  others: Catalog,
+  order: Order,
+  index: FactIndex,
+  budget: i128,
+) -> Bool {
+  proved require is_below(line, index.count()), are_below(others.lines, index.count())
+  claim if result { cover(others.lines, line, index) }
+
+  implied = index.implied_by(line)
+  holding = index.marked(implied)
+  var rows = others.rows_open_to(implied, index)
+  if order == :newest_first { rows.reverse() }
+
+  // What's left of each line that could help, once the implied conditions are taken out. The
+  // hardest cases are those in which as little else holds as can be, so only values of columns may
+  // be left.
   var rests = List<Line>()
-  for other in others {
+  for row in rows {
     invariant every case: List<Size> {
       if index.allows(case) and asks_for_all(case, line) and some_line_holds(rests, case) {
-        some_line_holds(others, case)
+        some_line_holds(others.lines, case)
       }
     }
 
-    if other.any(number => standings[number] == :unmet) { continue }
-    rest = other.filter(number => standings[number] != :implied)
+    other = others.lines[row]
+    if other.any(number => not holding[number] and index.column_number(number) is none) { continue }
+    rest = other.filter(number => not holding[number])
     if rest.is_empty() { return true }
     rests.push(rest)
   }

@@ -1,3 +1,5 @@
+import random
+
 type Small = Int where 0 <= it < 10
 
 // There are three columns, 8 is a step below 7, and no fact names 9.
@@ -19,6 +21,10 @@ fn small_cases() -> List<Line> {
   cases
 }
 
+fn covered(line: Line, others: [Line], budget: Int) -> Bool {
+  is_covered(line, Catalog.new(others, small_index()), :oldest_first, small_index(), budget)
+}
+
 test "a line is covered exactly if the others accept all its possible cases" (
   pairs: List<(Small, Small)>,
 ) {
@@ -30,14 +36,50 @@ test "a line is covered exactly if the others accept all its possible cases" (
 
   lines: List<Line> = [[], [0], [4], [7], [8], [9], [1, 2], [5, 7], [8, 9], [3, 6, 9]]
   for line in lines {
-    expect is_covered(line, others, index, 10_000)
-      == not rejected.any(case => line.all(n => case.has(n)))
+    expect covered(line, others, 10_000) == not rejected.any(case => line.all(n => case.has(n)))
   }
 }
 
 test "a question that runs out of budget is answered no" {
   others: List<Line> = [[0, 2], [0, 3], [1]]
-  expect is_covered([], others, small_index(), 8)
-  expect not is_covered([], others, small_index(), 7)
-  expect is_covered([1, 9], others, small_index(), 0)
+  expect covered([], others, 8)
+  expect not covered([], others, 7)
+  expect covered([1, 9], others, 0)
+}
+
+fn accepts(lines: [Line], case: Line) -> Bool { lines.any(line => line.all(n => case.has(n))) }
+
+fn drawn_line(size: Int, edit rng: random.Rng) -> Line {
+  var numbers = copy small_cases()[rng.below(72)]
+  rng.shuffle(edit numbers)
+  numbers.first_items(size).sorted()
+}
+
+test "a catalog of several words of rows still finds every cover as lines come and go" (seed: u64) {
+  var rng = random.new(seed)
+  (index, cases) = (small_index(), small_cases())
+
+  // Most rows have the same line, so that an answer often turns on a single row.
+  filler = drawn_line(6, edit rng)
+  var model =
+    List.filled_by(135, _ => if rng.below(8) == 0 { drawn_line(3, edit rng) } else { filler })
+  var catalog = Catalog.new(model, index)
+  for _ in 0..40 {
+    row = rng.below(model.size)
+    expect catalog.swap_remove(row, index) == model.swap_remove(row)
+
+    line = drawn_line(1 + rng.below(5), edit rng)
+    own_cases = cases.filter(case => accepts([line], case))
+    expect is_covered_by_one(line, catalog, index)
+      == model.any(other => own_cases.all(case => accepts([other], case)))
+    for order in Order.all {
+      expect is_covered(line, catalog, order, index, 10_000)
+        == own_cases.all(case => accepts(model, case))
+    }
+
+    if line.size > 2 {
+      catalog.push(line, index)
+      model.push(line)
+    }
+  }
 }

@@ -5,10 +5,6 @@ import ./lines { Line, are_below, asks_for_all, is_below }
 // Where the facts list a condition.
 type Place = nowhere | value_of(Size) | step_of(Size, Size)
 
-// What a line's hardest cases say of a condition. Those are the possible cases in which as little
-// else holds as can be, so they differ only in the columns that the line leaves open.
-pub type Standing = implied | open | unmet
-
 pub type FactIndex {
   pub readonly columns: List<Line>,
   pub readonly scales: List<List<Size>>,
@@ -173,35 +169,35 @@ pub fn FactIndex.without_lower_steps(self, line: Line) -> Line {
   kept
 }
 
-// The standing of every condition, by its number.
-pub fn FactIndex.standings_given(self, line: Line) -> List<Standing> {
+// The line's conditions, and the lower steps of its scales.
+pub fn FactIndex.implied_by(self, line: Line) -> List<Size> {
   proved require is_below(line, @count())
-  claim result.size == @count()
-  claim @are_sound(result, line)
+  claim is_below(result, @count()) and @follow_from(result, line)
 
-  var standings = @places.map(place => if place is :value_of(_) { Standing.open } else { :unmet })
+  var implied = copy line
   for number in line {
-    invariant standings.size == @count() and @are_sound(standings, line)
+    invariant is_below(implied, @count()) and @follow_from(implied, line)
 
-    match @places[number] {
-      :nowhere => {}
-      :value_of(column) => for value in @columns[column] { standings[value] = :unmet }
-      :step_of(scale, height) => for lower in @scales[scale][..height] {
-        standings[lower] = :implied
-      }
-    }
-
-    standings[number] = :implied
+    if @places[number] is :step_of(scale, height) { implied.extend(@scales[scale][..height]) }
   }
 
-  standings
+  implied
 }
 
-// Whatever is marked as implied holds in all the line's possible cases.
-pub spec fn FactIndex.are_sound(self, standings: [Standing], line: [Size]) -> Bool {
+// The conditions hold in all the line's possible cases.
+pub spec fn FactIndex.follow_from(self, conditions: [Size], line: [Size]) -> Bool {
   every case: List<Size> {
-    every number, standing in standings {
-      if standing == :implied and @allows(case) and asks_for_all(case, line) { case.has(number) }
-    }
+    if @allows(case) and asks_for_all(case, line) { asks_for_all(case, conditions) }
   }
+}
+
+// For each condition, whether it's one of these.
+pub fn FactIndex.marked(self, conditions: [Size]) -> List<Bool> {
+  proved require is_below(conditions, @count())
+  claim result.size == @count()
+  claim every number, is_marked in result { is_marked == conditions.has(number) }
+
+  var marks = List.filled(@places.size, false)
+  for number in conditions { marks[number] = true }
+  marks
 }

@@ -3,7 +3,8 @@
 part proofs/shortening
 
 import ./building { is_settled, is_within, settled }
-import ./covering { is_covered }
+import ./catalog { Catalog }
+import ./covering { is_covered, is_covered_by_one }
 import ./fact_index { FactIndex }
 import ./kernels
 import ./lines {
@@ -97,46 +98,49 @@ fn widened(lines: [Line], index: FactIndex, prices: [u32], budget: i128) -> List
   claim are_drawn_from(result, lines)
   claim agree(result, lines, index)
 
-  var found = List<Line>()
+  table = Catalog.new(lines, index)
+  var found = Catalog.empty_for(lines)
   by_size = shortest_first(lines)
   for at, line in by_size {
-    invariant are_drawn_from(found, lines)
-    invariant are_covered(found, lines, index) and are_covered(by_size[..at], found, index)
+    invariant are_drawn_from(found.lines, lines)
+    invariant are_covered(found.lines, lines, index)
+      and are_covered(by_size[..at], found.lines, index)
 
-    if is_covered(line, found, index, 0) { continue }
+    if is_covered_by_one(line, found, index) { continue }
 
-    found.insert(0, index.without_lower_steps(line))
-    widen_first(edit found, lines, index, prices, budget)
+    found.push(index.without_lower_steps(line), index)
+    widen_last(edit found, table, index, prices, budget)
   }
 
-  found.reversed()
+  found.lines
 }
 
-// Drops the values that the first of `found` needn't name, dearest first.
-fn widen_first(
-  edit found: List<Line>,
-  lines: [Line],
-  index: FactIndex,
-  prices: [u32],
-  budget: i128,
-) {
-  proved require found.size > 0, prices.size == index.count(), are_below(lines, index.count())
-  proved require are_drawn_from(found, lines), are_covered(found, lines, index)
-  claim are_drawn_from(found, lines) and are_covered(found, lines, index)
-  claim are_covered(old found, found, index)
+// Drops the values that the last of `found` needn't name, dearest first.
+fn widen_last(edit found: Catalog, table: Catalog, index: FactIndex, prices: [u32], budget: i128) {
+  proved require found.lines.size > 0,
+    prices.size == index.count(),
+    are_below(table.lines, index.count())
+  proved require are_drawn_from(found.lines, table.lines),
+    are_covered(found.lines, table.lines, index)
+  claim are_drawn_from(found.lines, table.lines) and are_covered(found.lines, table.lines, index)
+  claim are_covered(old found.lines, found.lines, index)
 
-  values = found[0].filter(number => index.column_of(number) is not none)
+  last = found.lines.size - 1
+  values = found.lines[last].filter(number => index.column_of(number) is not none)
   for value in reverse values.sorted_by(number => prices[number]) {
-    invariant found.size > 0 and are_drawn_from(found, lines)
+    invariant found.lines.size == last + 1 and are_drawn_from(found.lines, table.lines)
 
     // It loses no case, and never accepts a possible one that the table rejects.
-    invariant are_covered(old found, found, index) and are_covered(found, lines, index)
+    invariant are_covered(old found.lines, found.lines, index)
+      and are_covered(found.lines, table.lines, index)
 
     // The lines that are already widened often settle it in a step, where the table would take
     // many.
-    wider = found[0].filter(number => number != value)
-    if is_covered(wider, found, index, spare_budget) or is_covered(wider, lines, index, budget) {
-      found[0] = wider
+    wider = found.lines[last].filter(number => number != value)
+    if is_covered(wider, found, :newest_first, index, spare_budget)
+        or is_covered(wider, table, :oldest_first, index, budget) {
+      _ = found.swap_remove(last, index)
+      found.push(wider, index)
     }
   }
 }
@@ -147,16 +151,22 @@ fn without_covered(lines: [Line], index: FactIndex, budget: i128) -> List<Line> 
   claim every line in result { lines.has(line) }
   claim agree(result, lines, index)
 
-  var left = copy lines
+  var left = Catalog.new(lines, index)
   for at in reverse 0..lines.size {
     // No possible case is lost, even if two lines cover each other.
-    invariant agree(left, lines, index)
+    invariant agree(left.lines, lines, index)
 
-    line = left.swap_remove(at)
-    if not is_covered(line, left, index, budget) { left.push(line) }
+    line = left.swap_remove(at, index)
+    is_needless = if budget == 0 {
+      is_covered_by_one(line, left, index)
+    } else {
+      is_covered(line, left, :oldest_first, index, budget)
+    }
+
+    if not is_needless { left.push(line, index) }
   }
 
-  left
+  left.lines
 }
 
 // A step that all the `live` lines have may be left in only some of the `needed` ones. This gives
