@@ -1,12 +1,14 @@
 // Whether some lines accept every possible case of another, which is to say that they cover it.
 //
 // An exact answer can take exponential time, so each question has a budget: the number of lines
-// that it may look at while it tries columns value by value. Once that's spent, the answer is no.
+// that it may look at while it tries columns value by value. Once that's spent, it gives up.
 
 import ./catalog { Catalog }
 import ./fact_index { FactIndex }
 import ./lines { Line, any_holds, are_below, asks_for_all, is_below }
 import ./tables { some_line_holds }
+
+pub type Answer = yes | no | gave_up
 
 // Which way a question goes through a catalog's lines.
 pub type Order = oldest_first | newest_first
@@ -36,15 +38,10 @@ fn some_row_holds(lines: [Line], rows: [Size], holding: [Bool]) -> Bool {
   rows.any(row => lines[row].all(number => holding[number]))
 }
 
-pub fn is_covered(
-  line: Line,
-  others: Catalog,
-  order: Order,
-  index: FactIndex,
-  budget: i128,
-) -> Bool {
+// Whether `others` cover `line` between them.
+pub fn ask(line: Line, others: Catalog, order: Order, index: FactIndex, budget: i128) -> Answer {
   proved require is_below(line, index.count()), are_below(others.lines, index.count())
-  claim if result { cover(others.lines, line, index) }
+  claim if result == :yes { cover(others.lines, line, index) }
 
   implied = index.implied_by(line)
   holding = index.marked(implied)
@@ -65,7 +62,7 @@ pub fn is_covered(
     other = others.lines[row]
     if other.any(number => not holding[number] and index.column_number(number) is none) { continue }
     rest = other.filter(number => not holding[number])
-    if rest.is_empty() { return true }
+    if rest.is_empty() { return :yes }
     rests.push(rest)
   }
 
@@ -74,21 +71,21 @@ pub fn is_covered(
 }
 
 // The lines only have values of columns.
-fn cover_everything(lines: [Line], index: FactIndex, edit budget: i128) -> Bool {
+fn cover_everything(lines: [Line], index: FactIndex, edit budget: i128) -> Answer {
   proved require are_below(lines, index.count())
   decreases max(budget, 0)
   claim terminates
   claim budget <= old budget
   claim every case: List<Size> {
-    if result and index.allows(case) { some_line_holds(lines, case) }
+    if result == :yes and index.allows(case) { some_line_holds(lines, case) }
   }
 
-  if lines.size > budget { return false }
+  if lines.size > budget { return :gave_up }
   budget -= lines.size
 
-  shortest = lines.min_by(line => line.size) else return false
-  first = shortest.first() else return true
-  values = index.column_of(first) else return false
+  shortest = lines.min_by(line => line.size) else return :no
+  first = shortest.first() else return :yes
+  values = index.column_of(first) else return :no
   (by_value, indifferent) = split_by_value(lines, first, index)
 
   // A value that no line has is the hardest to cover, so it settles the question alone.
@@ -105,10 +102,11 @@ fn cover_everything(lines: [Line], index: FactIndex, edit budget: i128) -> Bool 
       }
     }
 
-    if not cover_everything(by_value[value] + copy indifferent, index, edit budget) { return false }
+    answer = cover_everything(by_value[value] + copy indifferent, index, edit budget)
+    if answer != :yes { return answer }
   }
 
-  true
+  :yes
 }
 
 // For each value in the column of `member`, returns what else the lines with that value ask for.

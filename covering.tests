@@ -21,8 +21,8 @@ fn small_cases() -> List<Line> {
   cases
 }
 
-fn covered(line: Line, others: [Line], budget: Int) -> Bool {
-  is_covered(line, Catalog.new(others, small_index()), :oldest_first, small_index(), budget)
+fn answer_for(line: Line, others: [Line], budget: Int) -> Answer {
+  ask(line, Catalog.new(others, small_index()), :oldest_first, small_index(), budget)
 }
 
 test "a line is covered exactly if the others accept all its possible cases" (
@@ -36,15 +36,16 @@ test "a line is covered exactly if the others accept all its possible cases" (
 
   lines: List<Line> = [[], [0], [4], [7], [8], [9], [1, 2], [5, 7], [8, 9], [3, 6, 9]]
   for line in lines {
-    expect covered(line, others, 10_000) == not rejected.any(case => line.all(n => case.has(n)))
+    expect answer_for(line, others, 10_000)
+      == if rejected.any(case => line.all(n => case.has(n))) { :no } else { :yes }
   }
 }
 
-test "a question that runs out of budget is answered no" {
+test "a question that runs out of budget gives up" {
   others: List<Line> = [[0, 2], [0, 3], [1]]
-  expect covered([], others, 8)
-  expect not covered([], others, 7)
-  expect covered([1, 9], others, 0)
+  expect answer_for([], others, 8) == :yes
+  expect answer_for([], others, 7) == :gave_up
+  expect answer_for([1, 9], others, 0) == :yes
 }
 
 fn accepts(lines: [Line], case: Line) -> Bool { lines.any(line => line.all(n => case.has(n))) }
@@ -73,8 +74,8 @@ test "a catalog of several words of rows still finds every cover as lines come a
     expect is_covered_by_one(line, catalog, index)
       == model.any(other => own_cases.all(case => accepts([other], case)))
     for order in Order.all {
-      expect is_covered(line, catalog, order, index, 10_000)
-        == own_cases.all(case => accepts(model, case))
+      expect ask(line, catalog, order, index, 10_000)
+        == if own_cases.all(case => accepts(model, case)) { :yes } else { :no }
     }
 
     if line.size > 2 {

@@ -4,7 +4,7 @@ part proofs/shortening
 
 import ./building { is_settled, is_within, settled }
 import ./catalog { Catalog }
-import ./covering { is_covered, is_covered_by_one }
+import ./covering { ask, is_covered_by_one }
 import ./fact_index { FactIndex }
 import ./kernels
 import ./lines {
@@ -99,7 +99,7 @@ fn widened(lines: [Line], index: FactIndex, prices: [u32], budget: i128) -> List
   claim agree(result, lines, index)
 
   table = Catalog.new(lines, index)
-  var found = Catalog.empty_for(lines)
+  var found = Catalog.empty_for(lines), too_wide = Set<Line>()
   by_size = shortest_first(lines)
   for at, line in by_size {
     invariant are_drawn_from(found.lines, lines)
@@ -109,14 +109,22 @@ fn widened(lines: [Line], index: FactIndex, prices: [u32], budget: i128) -> List
     if is_covered_by_one(line, found, index) { continue }
 
     found.push(index.without_lower_steps(line), index)
-    widen_last(edit found, table, index, prices, budget)
+    widen_last(edit found, edit too_wide, table, index, prices, budget)
   }
 
   found.lines
 }
 
-// Drops the values that the last of `found` needn't name, dearest first.
-fn widen_last(edit found: Catalog, table: Catalog, index: FactIndex, prices: [u32], budget: i128) {
+// Drops the values that the last of `found` needn't name, dearest first. `too_wide` has lines that
+// the table is known not to cover.
+fn widen_last(
+  edit found: Catalog,
+  edit too_wide: Set<Line>,
+  table: Catalog,
+  index: FactIndex,
+  prices: [u32],
+  budget: i128,
+) {
   proved require found.lines.size > 0,
     prices.size == index.count(),
     are_below(table.lines, index.count())
@@ -134,13 +142,23 @@ fn widen_last(edit found: Catalog, table: Catalog, index: FactIndex, prices: [u3
     invariant are_covered(old found.lines, found.lines, index)
       and are_covered(found.lines, table.lines, index)
 
+    wider = found.lines[last].filter(number => number != value)
+    if too_wide.has(wider) { continue }
+
     // The lines that are already widened often settle it in a step, where the table would take
     // many.
-    wider = found.lines[last].filter(number => number != value)
-    if is_covered(wider, found, :newest_first, index, spare_budget)
-        or is_covered(wider, table, :oldest_first, index, budget) {
+    var answer = ask(wider, found, :newest_first, index, spare_budget)
+    if answer != :yes { answer = ask(wider, table, :oldest_first, index, budget) }
+
+    if answer == :yes {
       _ = found.swap_remove(last, index)
       found.push(wider, index)
+    } else if answer == :no
+        and index.column_of(value) is some(column)
+        and column.size > wider.size {
+      // Each of the column's values could raise this question again. Remembering it for a small
+      // column would save little, and take gigabytes for very long lines.
+      too_wide.add(wider)
     }
   }
 }
@@ -160,7 +178,7 @@ fn without_covered(lines: [Line], index: FactIndex, budget: i128) -> List<Line> 
     is_needless = if budget == 0 {
       is_covered_by_one(line, left, index)
     } else {
-      is_covered(line, left, :oldest_first, index, budget)
+      ask(line, left, :oldest_first, index, budget) == :yes
     }
 
     if not is_needless { left.push(line, index) }
