@@ -100,6 +100,12 @@ pub fn FactIndex.implies(self, first: Size, second: Size) -> Bool {
   }
 }
 
+pub fn FactIndex.is_step(self, number: Size) -> Bool {
+  proved require number < @count()
+
+  @places[number] is :step_of(_, _)
+}
+
 // All the values of the column that lists this condition.
 pub fn FactIndex.column_of(self, number: Size) -> [Size]? {
   proved require number < @count()
@@ -148,7 +154,8 @@ pub fn FactIndex.has_whole_column(self, conditions: [Size]) -> Bool {
     }
   }
 
-  @columns.any(values => values.all(value => conditions.has(value)))
+  named = Set.of(conditions)
+  @columns.any(values => values.all(value => named.has(value)))
 }
 
 // Keeps only the highest of the line's steps from each scale.

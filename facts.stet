@@ -43,7 +43,7 @@ pub fn check_facts<C: Key + Copy + Owned + Shown>(facts: [Fact<C>], lines: [List
   }
 }
 
-fn repeats_in<C: Key + Copy + Owned>(conditions: [C]) -> Set<C> {
+pub fn repeats_in<C: Key + Copy + Owned>(conditions: [C]) -> Set<C> {
   claim every condition: C {
     result.has(condition) == (conditions.count(each => each == condition) > 1)
   }

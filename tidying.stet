@@ -3,6 +3,7 @@
 
 import ./building { constant, is_within }
 import ./fact_index { FactIndex }
+import ./facts { repeats_in }
 import ./lines { is_below }
 import ./rules { Rule, is_met_in, mentions, mentions_in }
 
@@ -117,6 +118,35 @@ fn tidy_or(parts: [Rule<Size>], index: FactIndex) -> Rule<Size> {
   :any_of(sides) = joined else return joined
   if index.has_whole_column(own_conditions(sides)) { return constant(true) }
 
+  // An "or" can have very many sides, and few that are worth comparing.
+  repeated = repeats_in(sides.flat_map(factors_of))
+  related = sides.filter(side => may_be_related(side, repeated, index))
+  unrelated = sides.filter(side => not may_be_related(side, repeated, index))
+  building.any_of(in_standard_order(weakest_of(related, index) + unrelated))
+}
+
+fn factors_of(side: Rule<Size>) -> List<Rule<Size>> {
+  if side is :all_of(factors) { factors } else { [side] }
+}
+
+// One side of an "or" can only imply another if both are steps, or if they share a factor.
+fn may_be_related(side: Rule<Size>, repeated: Set<Rule<Size>>, index: FactIndex) -> Bool {
+  proved require is_below(mentions(side), index.count())
+
+  (side is :condition(number) and index.is_step(number))
+    or factors_of(side).any(factor => repeated.has(factor))
+}
+
+// Drops each side that implies another.
+fn weakest_of(sides: [Rule<Size>], index: FactIndex) -> List<Rule<Size>> {
+  proved require is_below(mentions_in(sides), index.count())
+  claim is_within(mentions_in(result), mentions_in(sides))
+  claim every case: List<Size> {
+    if index.allows(case) {
+      (any side in result { is_met_in(side, case) }) == any side in sides { is_met_in(side, case) }
+    }
+  }
+
   var weakest = List<Rule<Size>>()
   for at, side in sides {
     invariant every each in weakest { sides.has(each) }
@@ -143,7 +173,7 @@ fn tidy_or(parts: [Rule<Size>], index: FactIndex) -> Rule<Size> {
     weakest.push(side)
   }
 
-  building.any_of(in_standard_order(weakest))
+  weakest
 }
 
 // The parts that are single conditions.

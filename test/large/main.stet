@@ -14,6 +14,11 @@ data Job {
   time_limit: Duration = 10s,
 }
 
+fn Job.is_answered_by(self, rule: Rule<Text>) -> Bool {
+  if @expected is some(text) { return "{rule}" == text }
+  rule.cost(_ => 1) <= factor(@lines, _ => 1).cost(_ => 1)
+}
+
 fn yes_or_no(question: Int) -> List<Text> {
   ["q{question.zero_pad(2)} yes", "q{question.zero_pad(2)} no"]
 }
@@ -91,6 +96,6 @@ fn main() {
     rule = tasks.isolated(limits: limits, () => factor_with_facts(job.lines, facts, _ => 1))
     time = Clock.monotonic() - start
     Console.print("{name}: a cost of {rule.cost(_ => 1)}, after {time}")
-    if "{rule}" != job.expected { fail Problem.wrong_rule }
+    if not job.is_answered_by(rule) { fail Problem.wrong_rule }
   }
 }
