@@ -2,6 +2,7 @@
 // and fails unless each gives the right rule in time.
 
 import factoring { Fact, Rule, factor, factor_with_facts }
+import random
 import tasks
 
 type Problem = no_such_table(Text) | wrong_rule
@@ -59,6 +60,17 @@ fn by_code(other_columns: [List<Text>], lines_for: fn(Int) -> List<List<Text>>) 
 
 fn any_code() -> Text { codes[..40_000].join(" or ") }
 
+// Each line answers `answered` of some yes-or-no columns at random, and leaves the others open.
+fn scattered(line_count: Int, answered: Int, column_count: Int) -> Job {
+  var rng = random.new(1), columns = List.filled_by(column_count, at => yes_or_no(at))
+  lines = List.filled_by(line_count, _ => {
+    rng.shuffle(edit columns)
+    columns[..answered].map(values => values[rng.below(2)])
+  })
+
+  Job { lines, columns }
+}
+
 fn job_named(name: Str) -> Job {
   match name {
     "two_majorities" => two_majorities()
@@ -83,6 +95,8 @@ fn job_named(name: Str) -> Job {
     "code_and_permit" => by_code([], at => [[codes[at], permits[at]]])
     "code_or_permit" => by_code([], at => [[codes[at]], [permits[at]]])
     "two_large_columns" => by_code([permits], at => [[codes[at], permits[at]]])
+    "8_of_30" => scattered(10_000, 8, 30)
+    "3_of_60" => Job { ..scattered(400, 3, 60), expected: "always" }
     else => fail Problem.no_such_table(name)
   }
 }
