@@ -4,4 +4,4 @@ set -e
 stet build test/large/main.stet -o tmp/large
 tmp/large postal_codes adults_by_code every_code billing_by_code plan_by_code
 tmp/large code_and_permit code_or_permit two_large_columns
-tmp/large 8_of_30 3_of_60
+tmp/large 8_of_30 3_of_60 5_of_30 14_of_30 30_of_100 3_of_1200
