@@ -1,7 +1,7 @@
 // Whether some lines accept every possible case of another, which is to say that they cover it.
 //
-// An exact answer can take exponential time, so each question has a budget: the number of lines
-// that it may look at while it tries columns value by value. Once that's spent, it gives up.
+// An exact answer can take exponential time, so questions have a budget, and give up once it's
+// spent.
 
 import ./catalog { Catalog }
 import ./fact_index { FactIndex }
@@ -9,6 +9,11 @@ import ./lines { Line, any_holds, are_below, asks_for_all, is_below }
 import ./tables { some_line_holds }
 
 pub type Answer = yes | no | gave_up
+
+// How many times a line may be looked at. `per_question` is for trying columns value by value.
+// `unspent` is for all the questions to come, and also pays for gathering the lines that could
+// help.
+pub data Budget { per_question: i128, unspent: i128 }
 
 // Which way a question goes through a catalog's lines.
 pub type Order = oldest_first | newest_first
@@ -38,14 +43,24 @@ fn some_row_holds(lines: [Line], rows: [Size], holding: [Bool]) -> Bool {
   rows.any(row => lines[row].all(number => holding[number]))
 }
 
-// Whether `others` cover `line` between them.
-pub fn ask(line: Line, others: Catalog, order: Order, index: FactIndex, budget: i128) -> Answer {
+// Whether `others` cover `line` between them. `limit` and `unspent` are the two parts of a Budget.
+pub fn ask(
+  line: Line,
+  others: Catalog,
+  order: Order,
+  index: FactIndex,
+  limit: i128,
+  edit unspent: i128,
+) -> Answer {
   proved require is_below(line, index.count()), are_below(others.lines, index.count())
   claim if result == :yes { cover(others.lines, line, index) }
+
+  if unspent <= 0 { return :gave_up }
 
   implied = index.implied_by(line)
   holding = index.marked(implied)
   var rows = others.rows_open_to(implied, index)
+  unspent -= rows.size
   if order == :newest_first { rows.reverse() }
 
   // What's left of each line that could help, once the implied conditions are taken out. The
@@ -66,8 +81,13 @@ pub fn ask(line: Line, others: Catalog, order: Order, index: FactIndex, budget: 
     rests.push(rest)
   }
 
-  var unspent = budget
-  cover_everything(rests, index, edit unspent)
+  allowed = min(limit, unspent)
+  if allowed <= 0 { return :gave_up }
+
+  var left = allowed
+  answer = cover_everything(rests, index, edit left)
+  unspent -= allowed - left
+  answer
 }
 
 // The lines only have values of columns.
@@ -75,7 +95,7 @@ fn cover_everything(lines: [Line], index: FactIndex, edit budget: i128) -> Answe
   proved require are_below(lines, index.count())
   decreases max(budget, 0)
   claim terminates
-  claim budget <= old budget
+  claim min(old budget, 0) <= budget <= old budget
   claim every case: List<Size> {
     if result == :yes and index.allows(case) { some_line_holds(lines, case) }
   }

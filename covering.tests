@@ -22,7 +22,8 @@ fn small_cases() -> List<Line> {
 }
 
 fn answer_for(line: Line, others: [Line], budget: Int) -> Answer {
-  ask(line, Catalog.new(others, small_index()), :oldest_first, small_index(), budget)
+  var unspent: i128 = 1_000_000
+  ask(line, Catalog.new(others, small_index()), :oldest_first, small_index(), budget, edit unspent)
 }
 
 test "a line is covered exactly if the others accept all its possible cases" (
@@ -48,6 +49,14 @@ test "a question that runs out of budget gives up" {
   expect answer_for([1, 9], others, 0) == :yes
 }
 
+test "questions share what's unspent, and pay for gathering their lines too" {
+  others = Catalog.new([[0, 2], [0, 3], [1]], small_index())
+  var unspent: i128 = 21
+  expect ask([], others, :oldest_first, small_index(), 8, edit unspent) == :yes
+  expect unspent == 10
+  expect ask([], others, :oldest_first, small_index(), 8, edit unspent) == :gave_up
+}
+
 fn accepts(lines: [Line], case: Line) -> Bool { lines.any(line => line.all(n => case.has(n))) }
 
 fn drawn_line(size: Int, edit rng: random.Rng) -> Line {
@@ -64,7 +73,7 @@ test "a catalog of several words of rows still finds every cover as lines come a
   filler = drawn_line(6, edit rng)
   var model =
     List.filled_by(135, _ => if rng.below(8) == 0 { drawn_line(3, edit rng) } else { filler })
-  var catalog = Catalog.new(model, index)
+  var catalog = Catalog.new(model, index), unspent = i128.max_value()
   for _ in 0..40 {
     row = rng.below(model.size)
     expect catalog.swap_remove(row, index) == model.swap_remove(row)
@@ -74,7 +83,7 @@ test "a catalog of several words of rows still finds every cover as lines come a
     expect is_covered_by_one(line, catalog, index)
       == model.any(other => own_cases.all(case => accepts([other], case)))
     for order in Order.all {
-      expect ask(line, catalog, order, index, 10_000)
+      expect ask(line, catalog, order, index, 10_000, edit unspent)
         == if own_cases.all(case => accepts(model, case)) { :yes } else { :no }
     }
 

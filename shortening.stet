@@ -4,7 +4,7 @@ part proofs/shortening
 
 import ./building { is_settled, is_within, settled }
 import ./catalog { Catalog }
-import ./covering { ask, is_covered_by_one }
+import ./covering { Budget, ask, is_covered_by_one }
 import ./fact_index { FactIndex }
 import ./kernels
 import ./lines {
@@ -16,6 +16,10 @@ import ./weighing { plus }
 
 // What a question may spend beyond the size of the table, so that a small one is answered exactly.
 const spare_budget = 10_000
+
+// What all the questions about a table may spend together. It counts steps and not time, so that
+// the same input always gives the same rule.
+const total_budget = 150_000_000
 
 // The two lists of lines accept the same possible cases.
 pub spec fn agree(first: [Line], second: [Line], index: FactIndex) -> Bool {
@@ -61,24 +65,29 @@ pub fn live_lines(lines: [Line], index: FactIndex) -> List<Line> {
     if not index.has_clash(line) { possible.push(line) }
   }
 
-  without_covered(possible, index, 0)
+  without_covered(possible, index, Budget { per_question: 0, unspent: 0 })
 }
 
-// What each question may spend.
-pub fn budget_for(live: [Line]) -> i128 { plus(mention_count(live), live.size + spare_budget) }
+pub fn budget_for(live: [Line]) -> Budget {
+  Budget {
+    per_question: plus(mention_count(live), live.size + spare_budget),
+    unspent: total_budget,
+  }
+}
 
 // Returns fewer and shorter lines that accept the same possible cases as the live ones. `budget`
 // only applies if some line leaves a column open.
-pub fn needed_lines(live: [Line], index: FactIndex, prices: [u32], budget: i128) -> List<Line> {
+pub fn needed_lines(live: [Line], index: FactIndex, prices: [u32], budget: Budget) -> List<Line> {
   proved require are_below(live, index.count()), prices.size == index.count()
   claim are_drawn_from(result, live)
   claim agree(result, live, index)
 
   // If the lines spell out their columns, each try that succeeds stands for a line of its own, and
   // the first that fails ends the question. So no question takes exponential time.
-  allowed = if spell_out_columns(live, index) { i128.max_value() } else { budget }
+  unlimited = Budget { per_question: i128.max_value(), unspent: i128.max_value() }
+  var allowed = if spell_out_columns(live, index) { copy unlimited } else { copy budget }
 
-  cheapest_first = widened(live, index, prices, allowed)
+  cheapest_first = widened(live, index, prices, edit allowed)
     .sorted_by(line => (line.sum(number => Int(prices[number])), line.size))
   without_covered(cheapest_first, index, allowed)
 }
@@ -93,7 +102,7 @@ fn spell_out_columns(live: [Line], index: FactIndex) -> Bool {
 
 // Drops from each line its lower steps, and then the values that it needn't name.
 // If it could do without any other condition, then the other lines cover it, so it isn't needed.
-fn widened(lines: [Line], index: FactIndex, prices: [u32], budget: i128) -> List<Line> {
+fn widened(lines: [Line], index: FactIndex, prices: [u32], edit budget: Budget) -> List<Line> {
   proved require are_below(lines, index.count()), prices.size == index.count()
   claim are_drawn_from(result, lines)
   claim agree(result, lines, index)
@@ -109,7 +118,7 @@ fn widened(lines: [Line], index: FactIndex, prices: [u32], budget: i128) -> List
     if is_covered_by_one(line, found, index) { continue }
 
     found.push(index.without_lower_steps(line), index)
-    widen_last(edit found, edit too_wide, table, index, prices, budget)
+    widen_last(edit found, edit too_wide, table, index, prices, edit budget)
   }
 
   found.lines
@@ -123,7 +132,7 @@ fn widen_last(
   table: Catalog,
   index: FactIndex,
   prices: [u32],
-  budget: i128,
+  edit budget: Budget,
 ) {
   proved require found.lines.size > 0,
     prices.size == index.count(),
@@ -147,8 +156,10 @@ fn widen_last(
 
     // The lines that are already widened often settle it in a step, where the table would take
     // many.
-    var answer = ask(wider, found, :newest_first, index, spare_budget)
-    if answer != :yes { answer = ask(wider, table, :oldest_first, index, budget) }
+    var answer = ask(wider, found, :newest_first, index, spare_budget, edit budget.unspent)
+    if answer != :yes {
+      answer = ask(wider, table, :oldest_first, index, budget.per_question, edit budget.unspent)
+    }
 
     if answer == :yes {
       _ = found.swap_remove(last, index)
@@ -164,21 +175,21 @@ fn widen_last(
 }
 
 // Goes from the last line to the first, and drops each one that the remaining others cover.
-fn without_covered(lines: [Line], index: FactIndex, budget: i128) -> List<Line> {
+fn without_covered(lines: [Line], index: FactIndex, budget: Budget) -> List<Line> {
   proved require are_below(lines, index.count())
   claim every line in result { lines.has(line) }
   claim agree(result, lines, index)
 
-  var left = Catalog.new(lines, index)
+  var left = Catalog.new(lines, index), unspent = budget.unspent
   for at in reverse 0..lines.size {
     // No possible case is lost, even if two lines cover each other.
     invariant agree(left.lines, lines, index)
 
     line = left.swap_remove(at, index)
-    is_needless = if budget == 0 {
+    is_needless = if unspent <= 0 {
       is_covered_by_one(line, left, index)
     } else {
-      ask(line, left, :oldest_first, index, budget) == :yes
+      ask(line, left, :oldest_first, index, budget.per_question, edit unspent) == :yes
     }
 
     if not is_needless { left.push(line, index) }

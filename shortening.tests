@@ -23,7 +23,7 @@ fn accepted_by(lines: [Line]) -> List<Line> {
 
 test "lines that spell out their columns keep no needless line or value, whatever the budget" (
   seed: u64,
-  budget: u8,
+  budget: Budget,
 ) {
   var rng = random.new(seed), lines = combined([cells, [[], [9], [10]], [[], [11]]])
   rng.shuffle(edit lines)
