@@ -5,7 +5,7 @@
 
 import ./catalog { Catalog }
 import ./fact_index { FactIndex }
-import ./lines { Line, any_holds, are_below, asks_for_all, is_below }
+import ./lines { Line, all_hold, any_holds, are_below, asks_for_all, is_below }
 import ./tables { some_line_holds }
 
 pub type Answer = yes | no | gave_up
@@ -58,114 +58,148 @@ pub fn ask(
   if unspent <= 0 { return :gave_up }
 
   implied = index.implied_by(line)
-  holding = index.marked(implied)
+  var holding = index.marked(implied)
   var rows = others.rows_open_to(implied, index)
   unspent -= rows.size
   if order == :newest_first { rows.reverse() }
 
-  // What's left of each line that could help, once the implied conditions are taken out. The
-  // hardest cases are those in which as little else holds as can be, so only values of columns may
-  // be left.
-  var rests = List<Line>()
+  var helpers = List<Helper>()
   for row in rows {
-    invariant every case: List<Size> {
-      if index.allows(case) and asks_for_all(case, line) and some_line_holds(rests, case) {
-        some_line_holds(others.lines, case)
-      }
-    }
+    invariant are_rows(helpers, others.lines)
 
-    other = others.lines[row]
-    if other.any(number => not holding[number] and index.column_number(number) is none) { continue }
-    rest = other.filter(number => not holding[number])
-    if rest.is_empty() { return :yes }
-    rests.push(rest)
+    helper = helper_at(row, others.lines, holding, index) else continue
+    if helper.missing == 0 { return :yes }
+    helpers.push(helper)
   }
 
   allowed = min(limit, unspent)
   if allowed <= 0 { return :gave_up }
 
   var left = allowed
-  answer = cover_everything(rests, index, edit left)
+  answer = try_columns(helpers, others.lines, edit holding, index, edit left)
   unspent -= allowed - left
   answer
 }
 
-// The lines only have values of columns.
-fn cover_everything(lines: [Line], index: FactIndex, edit budget: i128) -> Answer {
-  proved require are_below(lines, index.count())
+// A line that could still hold, and how many of its values have yet to be tried. `column_bits`
+// saves searching it for most of the columns that it doesn't have.
+data Helper { row: Size, missing: Size, column_bits: u64 }
+
+fn bit_for(column: Size) -> u64 { u64(1) << (column % 64) }
+
+// The hardest cases are those in which as little else holds as can be, so a line can only help if
+// all that it's missing are values of columns.
+fn helper_at(row: Size, lines: [Line], holding: [Bool], index: FactIndex) -> Helper? {
+  proved require row < lines.size, are_below(lines, index.count()), holding.size == index.count()
+  claim if result is some(helper) {
+    helper.row == row and (helper.missing > 0 or all_hold(lines[row], holding))
+  }
+
+  var missing: Size = 0, column_bits: u64 = 0
+  for number in lines[row] {
+    missing += Int(not holding[number])
+    if index.column_number(number) is some(column) {
+      column_bits |= bit_for(column)
+    } else if not holding[number] {
+      return none
+    }
+  }
+
+  Helper { row, missing, column_bits }
+}
+
+spec fn are_rows(helpers: [Helper], lines: [Line]) -> Bool {
+  every helper in helpers { helper.row < lines.size }
+}
+
+// Whether the helpers accept every possible case that has the `holding` conditions.
+fn try_columns(
+  helpers: [Helper],
+  lines: [Line],
+  edit holding: List<Bool>,
+  index: FactIndex,
+  edit budget: i128,
+) -> Answer {
+  proved require are_rows(helpers, lines),
+    are_below(lines, index.count()),
+    holding.size == index.count()
   decreases max(budget, 0)
   claim terminates
   claim min(old budget, 0) <= budget <= old budget
+  claim holding == old holding
   claim every case: List<Size> {
-    if result == :yes and index.allows(case) { some_line_holds(lines, case) }
+    if result == :yes and index.allows(case) and has_marked(case, holding) {
+      some_line_holds(lines, case)
+    }
   }
 
-  if lines.size > budget { return :gave_up }
-  budget -= lines.size
+  if helpers.size > budget { return :gave_up }
+  budget -= helpers.size
 
-  shortest = lines.min_by(line => line.size) else return :no
-  first = shortest.first() else return :yes
+  nearest = helpers.min_by(helper => helper.missing) else return :no
+  first = lines[nearest.row].first_where(number => not holding[number]) else return :yes
   values = index.column_of(first) else return :no
-  (by_value, indifferent) = split_by_value(lines, first, index)
+  column = index.column_number(first) else return :no
+  (by_value, indifferent) = split_by_value(helpers, lines, column, index)
 
   // A value that no line has is the hardest to cover, so it settles the question alone.
   if values.any(value => not by_value.has(value)) {
     // allow(deep-input): each level has fewer lines than the last, and pays for them, so the depth
     // is at most about the square root of the budget.
-    return cover_everything(indifferent, index, edit budget)
+    return try_columns(indifferent, lines, edit holding, index, edit budget)
   }
 
   for at, value in values {
+    invariant holding == old holding
     invariant every case: List<Size> {
       every tried in values[..at] {
-        if index.allows(case) and case.has(tried) { some_line_holds(lines, case) }
+        if index.allows(case) and has_marked(case, holding) and case.has(tried) {
+          some_line_holds(lines, case)
+        }
       }
     }
 
-    answer = cover_everything(by_value[value] + copy indifferent, index, edit budget)
+    was_holding = replace(edit holding[value], true)
+    answer =
+      try_columns(by_value[value] + copy indifferent, lines, edit holding, index, edit budget)
+    holding[value] = was_holding
     if answer != :yes { return answer }
   }
 
   :yes
 }
 
-// For each value in the column of `member`, returns what else the lines with that value ask for.
-// Then it returns the lines that have none of those values.
-fn split_by_value(
-  lines: [Line],
-  member: Size,
-  index: FactIndex,
-) -> (Map<Size, List<Line>>, List<Line>) {
-  proved require are_below(lines, index.count()), member < index.count()
-  claim every value, rests in result.0 {
-    every rest in rests {
-      is_below(rest, index.count()) and completes(value, rest, lines)
-    }
+spec fn has_marked(case: [Size], marks: [Bool]) -> Bool {
+  every number, is_marked in marks {
+    if is_marked { case.has(number) }
   }
+}
 
-  claim every line in result.1 { lines.has(line) }
+// For each value in the column, returns the helpers that have it, as they'd be once
+// it's tried. Then it returns those that have none of the values.
+fn split_by_value(
+  helpers: [Helper],
+  lines: [Line],
+  column: Size,
+  index: FactIndex,
+) -> (Map<Size, List<Helper>>, List<Helper>) {
+  proved require are_rows(helpers, lines), are_below(lines, index.count())
+  claim every _, own in result.0 { are_rows(own, lines) }
+  claim are_rows(result.1, lines)
 
-  var by_value = Map<Size, List<Line>>(), indifferent = List<Line>()
-  for line in lines {
-    invariant every value, rests in by_value {
-      every rest in rests {
-        is_below(rest, index.count()) and completes(value, rest, lines)
-      }
-    }
+  var by_value = Map<Size, List<Helper>>(), indifferent = List<Helper>()
+  indifferent.reserve(helpers.size)
+  for helper in helpers {
+    invariant every _, own in by_value { are_rows(own, lines) }
 
-    if line.first_where(number => index.share_a_column(number, member)) is some(value) {
-      by_value.get_or_insert(value, []).push(line.filter(number => number != value))
+    if (helper.column_bits & bit_for(column)) != 0
+        and lines[helper.row].first_where(number => index.column_number(number) == column)
+          is some(value) {
+      by_value.get_or_insert(value, []).push(Helper { ..helper, missing: helper.missing - 1 })
     } else {
-      indifferent.push(line)
+      indifferent.push(helper)
     }
   }
 
   (by_value, indifferent)
-}
-
-// One of the lines asks for no more than `value` and `rest`.
-spec fn completes(value: Size, rest: [Size], lines: [Line]) -> Bool {
-  any line in lines {
-    every number in line { number == value or rest.has(number) }
-  }
 }
