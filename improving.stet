@@ -6,7 +6,7 @@ import ./building { are_labels, is_same_case, is_within, labeled }
 import ./fact_index { FactIndex }
 import ./factoring { factor }
 import ./facts { Fact, all_conditions, are_refused, bear_on, index_of, is_possible }
-import ./lines { Line, appears_in, are_below, asks_for_all, is_below, only_adds_to }
+import ./lines { Line, appears_in, are_below, asks_for_all, is_below, mention_count, only_adds_to }
 import ./rules { Rule, is_met_in, mentions }
 import ./shortening { is_rule_for }
 import ./tables { SameText, is_in_text_order, is_shared, is_used, some_line_holds }
@@ -76,9 +76,16 @@ fn best_rule<C: Key + Copy + Owned + Shown>(
   pruned = tidied(shortening.without_idle_columns(alive, needed, index), index)
   proof still_sparing(mentions(pruned), mentions(plain), lines)
 
-  shortened = shortening.with_shared_steps(needed, live)
-  nested = factored(shortened, conditions, costs)
-  proof sparing_of_given_lines(mentions(nested), shortened, needed, live, lines)
+  // If no line was shortened or dropped, factoring them again would only give the plain rule.
+  nested = if mention_count(needed) == mention_count(lines) {
+    plain
+  } else {
+    shortened = shortening.with_shared_steps(needed, live)
+    again = factored(shortened, conditions, costs)
+    proof sparing_of_given_lines(mentions(again), shortened, needed, live, lines)
+    again
+  }
+
   fresh = tidied(nested, index)
   proof still_sparing(mentions(fresh), mentions(nested), lines)
 
