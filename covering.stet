@@ -5,7 +5,7 @@
 
 import ./catalog { Catalog }
 import ./fact_index { FactIndex }
-import ./lines { Line, all_hold, any_holds, are_below, asks_for_all, is_below }
+import ./lines { Line, any_holds, are_below, asks_for_all, is_below, is_true }
 import ./tables { some_line_holds }
 
 pub type Answer = yes | no | gave_up
@@ -65,7 +65,7 @@ pub fn ask(
 
   var helpers = List<Helper>()
   for row in rows {
-    invariant are_rows(helpers, others.lines)
+    invariant are_helpers(helpers, others.lines, holding)
 
     helper = helper_at(row, others.lines, holding, index) else continue
     if helper.missing == 0 { return :yes }
@@ -92,7 +92,7 @@ fn bit_for(column: Size) -> u64 { u64(1) << (column % 64) }
 fn helper_at(row: Size, lines: [Line], holding: [Bool], index: FactIndex) -> Helper? {
   proved require row < lines.size, are_below(lines, index.count()), holding.size == index.count()
   claim if result is some(helper) {
-    helper.row == row and (helper.missing > 0 or all_hold(lines[row], holding))
+    helper.row == row and helper.missing == missing_from(lines[row], holding)
   }
 
   var missing: Size = 0, column_bits: u64 = 0
@@ -108,8 +108,34 @@ fn helper_at(row: Size, lines: [Line], holding: [Bool], index: FactIndex) -> Hel
   Helper { row, missing, column_bits }
 }
 
-spec fn are_rows(helpers: [Helper], lines: [Line]) -> Bool {
-  every helper in helpers { helper.row < lines.size }
+spec fn missing_from(line: [Size], holding: [Bool]) -> Int {
+  line.count(number => not is_true(number, holding))
+}
+
+// Each helper's row is among the lines, and its line is missing no more than it says.
+spec fn are_helpers(helpers: [Helper], lines: [Line], holding: [Bool]) -> Bool {
+  every helper in helpers {
+    helper.row < lines.size and missing_from(lines[helper.row], holding) <= helper.missing
+  }
+}
+
+// The same, once `value` holds too.
+spec fn are_helpers_with(value: Size, helpers: [Helper], lines: [Line], holding: [Bool]) -> Bool {
+  every helper in helpers {
+    helper.row < lines.size
+      and lines[helper.row].has(value)
+      and not is_true(value, holding)
+      and missing_from(lines[helper.row], holding) <= helper.missing + 1
+  }
+}
+
+proof fn less_is_missing(line: [Size], value: Size, before: [Bool], after: [Bool]) {
+  require every number: Size {
+    is_true(number, after) == (number == value or is_true(number, before))
+  }
+
+  claim missing_from(line, after) + Int(line.has(value) and not is_true(value, before))
+    <= missing_from(line, before)
 }
 
 // Whether the helpers accept every possible case that has the `holding` conditions.
@@ -120,7 +146,7 @@ fn try_columns(
   index: FactIndex,
   edit budget: i128,
 ) -> Answer {
-  proved require are_rows(helpers, lines),
+  proved require are_helpers(helpers, lines, holding),
     are_below(lines, index.count()),
     holding.size == index.count()
   decreases max(budget, 0)
@@ -140,7 +166,7 @@ fn try_columns(
   first = lines[nearest.row].first_where(number => not holding[number]) else return :yes
   values = index.column_of(first) else return :no
   column = index.column_number(first) else return :no
-  (by_value, indifferent) = split_by_value(helpers, lines, column, index)
+  (by_value, indifferent) = split_by_value(helpers, lines, holding, column, index)
 
   // A value that no line has is the hardest to cover, so it settles the question alone.
   if values.any(value => not by_value.has(value)) {
@@ -160,6 +186,13 @@ fn try_columns(
     }
 
     was_holding = replace(edit holding[value], true)
+    prove every line in lines {
+      missing_from(line, holding) + Int(line.has(value) and not was_holding)
+        <= missing_from(line, old holding)
+    } by {
+      less_is_missing(line, value, old holding, holding)
+    }
+
     answer =
       try_columns(by_value[value] + copy indifferent, lines, edit holding, index, edit budget)
     holding[value] = was_holding
@@ -180,21 +213,24 @@ spec fn has_marked(case: [Size], marks: [Bool]) -> Bool {
 fn split_by_value(
   helpers: [Helper],
   lines: [Line],
+  holding: [Bool],
   column: Size,
   index: FactIndex,
 ) -> (Map<Size, List<Helper>>, List<Helper>) {
-  proved require are_rows(helpers, lines), are_below(lines, index.count())
-  claim every _, own in result.0 { are_rows(own, lines) }
-  claim are_rows(result.1, lines)
+  proved require are_helpers(helpers, lines, holding), are_below(lines, index.count())
+  proved require holding.size == index.count(), every helper in helpers { helper.missing > 0 }
+  claim every value, own in result.0 { are_helpers_with(value, own, lines, holding) }
+  claim are_helpers(result.1, lines, holding)
 
   var by_value = Map<Size, List<Helper>>(), indifferent = List<Helper>()
   indifferent.reserve(helpers.size)
   for helper in helpers {
-    invariant every _, own in by_value { are_rows(own, lines) }
+    invariant every value, own in by_value { are_helpers_with(value, own, lines, holding) }
 
     if (helper.column_bits & bit_for(column)) != 0
-        and lines[helper.row].first_where(number => index.column_number(number) == column)
-          is some(value) {
+        and lines[helper.row].first_where(
+          number => index.column_number(number) == column and not holding[number]
+        ) is some(value) {
       by_value.get_or_insert(value, []).push(Helper { ..helper, missing: helper.missing - 1 })
     } else {
       indifferent.push(helper)

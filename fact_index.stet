@@ -100,15 +100,12 @@ pub fn FactIndex.implies(self, first: Size, second: Size) -> Bool {
   }
 }
 
-pub fn FactIndex.is_step(self, number: Size) -> Bool {
-  proved require number < @count()
-
-  @places[number] is :step_of(_, _)
-}
+pub fn FactIndex.is_step(self, number: Size) -> Bool { @places.get(number) is some(:step_of(_, _)) }
 
 // All the values of the column that lists this condition.
 pub fn FactIndex.column_of(self, number: Size) -> [Size]? {
   proved require number < @count()
+  claim if result is some(values) { is_below(values, @count()) }
   claim every case: List<Size> {
     if result is some(values) and @allows(case) {
       any value in values { case.has(value) }

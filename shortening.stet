@@ -87,8 +87,9 @@ pub fn needed_lines(live: [Line], index: FactIndex, prices: [u32], budget: Budge
   unlimited = Budget { per_question: i128.max_value(), unspent: i128.max_value() }
   var allowed = if spell_out_columns(live, index) { copy unlimited } else { copy budget }
 
-  cheapest_first = widened(live, index, prices, edit allowed)
-    .sorted_by(line => (line.sum(number => Int(prices[number])), line.size))
+  wide = widened(live, index, prices, edit allowed)
+  prove are_below(wide, prices.size)
+  cheapest_first = wide.sorted_by(line => (line.sum(number => Int(prices[number])), line.size))
   without_covered(cheapest_first, index, allowed)
 }
 

@@ -75,6 +75,19 @@ fn tidy_and(parts: [Rule<Size>], index: FactIndex) -> Rule<Size> {
   joined = building.all_of(parts)
   :all_of(factors) = joined else return joined
   if index.has_clash(own_conditions(factors)) { return constant(false) }
+  building.all_of(in_standard_order(strongest_of(factors, index)))
+}
+
+// Drops each factor that another implies.
+fn strongest_of(factors: [Rule<Size>], index: FactIndex) -> List<Rule<Size>> {
+  proved require is_below(mentions_in(factors), index.count())
+  claim is_within(mentions_in(result), mentions_in(factors))
+  claim every case: List<Size> {
+    if index.allows(case) {
+      (every factor in result { is_met_in(factor, case) })
+        == every factor in factors { is_met_in(factor, case) }
+    }
+  }
 
   var strongest = List<Rule<Size>>()
   for at, factor in factors {
@@ -102,7 +115,7 @@ fn tidy_and(parts: [Rule<Size>], index: FactIndex) -> Rule<Size> {
     strongest.push(factor)
   }
 
-  building.all_of(in_standard_order(strongest))
+  strongest
 }
 
 fn tidy_or(parts: [Rule<Size>], index: FactIndex) -> Rule<Size> {
@@ -122,7 +135,16 @@ fn tidy_or(parts: [Rule<Size>], index: FactIndex) -> Rule<Size> {
   repeated = repeats_in(sides.flat_map(factors_of))
   related = sides.filter(side => may_be_related(side, repeated, index))
   unrelated = sides.filter(side => not may_be_related(side, repeated, index))
-  building.any_of(in_standard_order(weakest_of(related, index) + unrelated))
+  proof building.parts_split(sides, side => may_be_related(side, repeated, index))
+  prove every side in sides { related.has(side) or unrelated.has(side) }
+  kept = weakest_of(related, index) + unrelated
+  prove every case: List<Size> {
+    if index.allows(case) {
+      (any side in kept { is_met_in(side, case) }) == any side in sides { is_met_in(side, case) }
+    }
+  }
+
+  building.any_of(in_standard_order(kept))
 }
 
 fn factors_of(side: Rule<Size>) -> List<Rule<Size>> {
@@ -131,8 +153,6 @@ fn factors_of(side: Rule<Size>) -> List<Rule<Size>> {
 
 // One side of an "or" can only imply another if both are steps, or if they share a factor.
 fn may_be_related(side: Rule<Size>, repeated: Set<Rule<Size>>, index: FactIndex) -> Bool {
-  proved require is_below(mentions(side), index.count())
-
   (side is :condition(number) and index.is_step(number))
     or factors_of(side).any(factor => repeated.has(factor))
 }
@@ -214,6 +234,8 @@ fn in_standard_order(parts: [Rule<Size>]) -> List<Rule<Size>> {
   claim every case: List<Size> {
     result.count(part => is_met_in(part, case)) == parts.count(part => is_met_in(part, case))
   }
+
+  claim (every part in result { parts.has(part) }) and every part in parts { result.has(part) }
 
   ordered = parts.sorted_by(encoded)
   proof building.counts_add_up(parts)

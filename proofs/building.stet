@@ -62,6 +62,17 @@ pub proof fn fewer_parts(parts: [Rule<Size>], is_kept: fn(Rule<Size>) -> Bool) {
   counts_add_up(parts.filter(is_kept))
 }
 
+pub proof fn parts_split(parts: [Rule<Size>], is_first: fn(Rule<Size>) -> Bool) {
+  claim is_within(
+    mentions_in(parts.filter(is_first)) + mentions_in(parts.filter(part => not is_first(part))),
+    mentions_in(parts),
+  )
+
+  counts_add_up(parts)
+  counts_add_up(parts.filter(is_first))
+  counts_add_up(parts.filter(part => not is_first(part)))
+}
+
 pub proof fn counts_add_up(parts: [Rule<Size>]) {
   claim every number: Size {
     mentions_in(parts).count(each => each == number) == times_named(number, parts)
