@@ -176,7 +176,6 @@ fn try_columns(
   }
 
   for at, value in values {
-    invariant holding == old holding
     invariant every case: List<Size> {
       every tried in values[..at] {
         if index.allows(case) and has_marked(case, holding) and case.has(tried) {

@@ -180,8 +180,6 @@ pub fn FactIndex.implied_by(self, line: Line) -> List<Size> {
 
   var implied = copy line
   for number in line {
-    invariant is_below(implied, @count()) and @follow_from(implied, line)
-
     if @places[number] is :step_of(scale, height) { implied.extend(@scales[scale][..height]) }
   }
 

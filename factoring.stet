@@ -136,6 +136,8 @@ pub fn factor_with_facts<C: Key + Copy + Owned + Shown>(
   used = tables.in_text_order(kept)
   costs = improving.costs_of(used, used.map(cost_of))
   plain = improving.factor_at(lines, costs)
+
+  // The plain rule is also a rule for just the lines that were kept.
   proof improving.absorption_keeps_factoring(plain, kept, lines)
   improving.improved(plain, kept, facts, costs)
 }

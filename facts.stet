@@ -129,6 +129,8 @@ pub fn index_of<C: Key + Copy + Owned>(facts: [Fact<C>], conditions: [C]) -> Fac
     }
   } by {
     columns_carry_over(numbers, case, numbered_columns, columns, conditions)
+
+    // The scales carry over as the columns do.
     scales_carry_over(numbers, case, numbered_scales, scales, conditions)
   }
 

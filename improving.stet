@@ -40,7 +40,6 @@ pub fn improved<C: Key + Copy + Owned + Shown>(
   best = best_rule(numbered_plain, numbered_lines, index_of(facts, conditions), conditions, costs)
   rule = labeled(best, conditions)
   proof sparing_carries_over(mentions(best), mentions(rule), numbered_lines, lines, conditions)
-  proof lines_carry_over(numbered_lines, lines, conditions)
   prove every case: List<C> {
     if is_possible(case, facts) { is_met_in(rule, case) == some_line_holds(lines, case) }
   } by {
@@ -93,7 +92,6 @@ fn best_rule<C: Key + Copy + Owned + Shown>(
   best = if is_fresh_easier { fresh } else { pruned }
   ordered = building.in_reading_order(best)
   proof building.same_cost_is_within(ordered, best, conditions.size)
-  proof still_sparing(mentions(ordered), mentions(best), lines)
   ordered
 }
 

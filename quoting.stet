@@ -75,8 +75,6 @@ fn has_control(text: Str) -> Bool {
   claim result or has_no_controls(text)
 
   for char in text.chars {
-    invariant if has_no_controls(_rest) { has_no_controls(text) }
-
     if is_control(char) { return true }
   }
 

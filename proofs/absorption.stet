@@ -48,12 +48,6 @@ proof fn numbering_keeps_absorption<C: Key>(numbers: [Line], lines: [List<C>], c
   claim every at, line in lines {
     only_adds_to(numbers[at], numbers) == only_adds_to(line, lines)
   }
-
-  prove every at, line in lines {
-    every other_at, other in lines {
-      asks_for_all(numbers[at], numbers[other_at]) == asks_for_all(line, other)
-    }
-  }
 }
 
 // If each of two tables builds on the other's lines, they keep the same ones.

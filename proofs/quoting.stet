@@ -10,13 +10,6 @@ pub proof fn ascii_has_no_controls(text: [u8]) {
   if text.size > 0 { ascii_has_no_controls(text[1..]) }
 }
 
-pub proof fn adding_adds_no_controls(first: [u8], second: [u8]) {
-  require has_no_controls(first), has_no_controls(second)
-  claim has_no_controls(first + second)
-
-  utf8_chars_join(first, second)
-}
-
 pub proof fn joining_adds_no_controls(texts: [[u8]], separator: [u8]) {
   require has_no_controls(separator), every text in texts { has_no_controls(text) }
   decreases texts.size
