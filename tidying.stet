@@ -1,14 +1,14 @@
 // Takes out of a rule what the facts, or another part, make needless among each group's own parts.
-// It only removes conditions and reorders parts, so a rule that loses a part is easier to read.
+// Each change only removes conditions, so a rule that's changed is always easier to read.
 
 import ./building { constant, is_within }
 import ./fact_index { FactIndex }
 import ./facts { repeats_in }
 import ./lines { is_below }
 import ./rules { Rule, is_met_in, mentions, mentions_in }
+import ./sameness { has_same, is_same, names_in }
 
-// The rule may have "always" and "never" among its parts, and the result doesn't. Each group in the
-// result is in the standard order.
+// The rule may have "always" and "never" among its parts, and the result doesn't.
 pub fn tidied(rule: Rule<Size>, index: FactIndex) -> Rule<Size> {
   proved require is_below(mentions(rule), index.count())
   claim is_within(mentions(result), mentions(rule))
@@ -60,7 +60,7 @@ fn tidy_group(needed: Size, parts: [Rule<Size>], index: FactIndex) -> Rule<Size>
   if missing > open.size { return constant(false) }
   if missing == open.size { return tidy_and(open, index) }
   if missing == 1 { return tidy_or(open, index) }
-  :at_least(missing, in_standard_order(open))
+  :at_least(missing, open)
 }
 
 fn tidy_and(parts: [Rule<Size>], index: FactIndex) -> Rule<Size> {
@@ -75,7 +75,7 @@ fn tidy_and(parts: [Rule<Size>], index: FactIndex) -> Rule<Size> {
   joined = building.all_of(parts)
   :all_of(factors) = joined else return joined
   if index.has_clash(own_conditions(factors)) { return constant(false) }
-  building.all_of(in_standard_order(strongest_of(factors, index)))
+  building.all_of(strongest_of(factors, index))
 }
 
 // Drops each factor that another implies.
@@ -132,7 +132,7 @@ fn tidy_or(parts: [Rule<Size>], index: FactIndex) -> Rule<Size> {
   if index.has_whole_column(own_conditions(sides)) { return constant(true) }
 
   // An "or" can have very many sides, and few that are worth comparing.
-  repeated = repeats_in(sides.flat_map(factors_of))
+  repeated = repeats_in(sides.flat_map(factor_names))
   related = sides.filter(side => may_be_related(side, repeated, index))
   unrelated = sides.filter(side => not may_be_related(side, repeated, index))
   proof building.parts_split(sides, side => may_be_related(side, repeated, index))
@@ -144,17 +144,17 @@ fn tidy_or(parts: [Rule<Size>], index: FactIndex) -> Rule<Size> {
     }
   }
 
-  building.any_of(in_standard_order(kept))
+  building.any_of(kept)
 }
 
-fn factors_of(side: Rule<Size>) -> List<Rule<Size>> {
-  if side is :all_of(factors) { factors } else { [side] }
+fn factor_names(side: Rule<Size>) -> List<List<Size>> {
+  if side is :all_of(factors) { factors.map(names_in) } else { [names_in(side)] }
 }
 
 // One side of an "or" can only imply another if both are steps, or if they share a factor.
-fn may_be_related(side: Rule<Size>, repeated: Set<Rule<Size>>, index: FactIndex) -> Bool {
+fn may_be_related(side: Rule<Size>, repeated: Set<List<Size>>, index: FactIndex) -> Bool {
   (side is :condition(number) and index.is_step(number))
-    or factors_of(side).any(factor => repeated.has(factor))
+    or factor_names(side).any(names => repeated.has(names))
 }
 
 // Drops each side that implies another.
@@ -217,38 +217,12 @@ fn implies(first: Rule<Size>, second: Rule<Size>, index: FactIndex) -> Bool {
   if first is :condition(one) and second is :condition(other) {
     index.implies(one, other)
   } else if first is :all_of(factors) and second is :all_of(fewer) {
-    fewer.all(factor => factors.has(factor))
+    fewer.all(factor => has_same(factors, factor))
   } else if first is :any_of(fewer) and second is :any_of(sides) {
-    fewer.all(side => sides.has(side))
+    fewer.all(side => has_same(sides, side))
   } else {
-    first == second
-      or (first is :all_of(factors) and factors.has(second))
-      or (second is :any_of(sides) and sides.has(first))
-  }
-}
-
-// Groups that have the same parts are equal once they're in this order. The reading order won't do,
-// since it can't tell "a and b" from "a or b".
-fn in_standard_order(parts: [Rule<Size>]) -> List<Rule<Size>> {
-  claim result.size == parts.size and is_within(mentions_in(result), mentions_in(parts))
-  claim every case: List<Size> {
-    result.count(part => is_met_in(part, case)) == parts.count(part => is_met_in(part, case))
-  }
-
-  claim (every part in result { parts.has(part) }) and every part in parts { result.has(part) }
-
-  ordered = parts.sorted_by(encoded)
-  proof building.counts_add_up(parts)
-  proof building.counts_add_up(ordered)
-  ordered
-}
-
-// No two tidied rules give the same numbers.
-fn encoded(rule: Rule<Size>) -> List<Size> {
-  match rule {
-    :condition(number) => [0, number]
-    :all_of(parts) => [parts.size, parts.size] + parts.flat_map(encoded)
-    :any_of(parts) => [parts.size, 1] + parts.flat_map(encoded)
-    :at_least(needed, parts) => [parts.size, needed] + parts.flat_map(encoded)
+    is_same(first, second)
+      or (first is :all_of(factors) and has_same(factors, second))
+      or (second is :any_of(sides) and has_same(sides, first))
   }
 }

@@ -57,3 +57,10 @@ test "parts are the same in any order, even if two inside them name the same con
   expect shown(:any_of([group, :all_of([same, :condition(7)])])) == shown(group)
   expect shown(:all_of([:any_of([same, :condition(7)]), group])) == shown(group)
 }
+
+// The reading order can't tell these two apart, so any other order would show in the rule.
+test "parts that name the same conditions stay in their order" {
+  (both, either) = (Rule<Size>.all_of(named([4, 5])), Rule<Size>.any_of(named([4, 5])))
+  expect shown(:at_least(2, [:condition(6), both, either])) == "at least 2 of (6, 4 and 5, 4 or 5)"
+  expect shown(:at_least(2, [:condition(6), either, both])) == "at least 2 of (6, 4 or 5, 4 and 5)"
+}

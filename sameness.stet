@@ -1,0 +1,57 @@
+// Whether two tidied rules only differ in the order of their groups' parts.
+
+import ./rules { Rule, is_met_in }
+
+spec fn mean_the_same(first: Rule<Size>, second: Rule<Size>) -> Bool {
+  every case: List<Size> { is_met_in(first, case) == is_met_in(second, case) }
+}
+
+pub fn is_same(first: Rule<Size>, second: Rule<Size>) -> Bool {
+  claim if result { mean_the_same(first, second) }
+
+  if first is :condition(_) or second is :condition(_) { return first == second }
+  names_in(first) == names_in(second) and standard(first) == standard(second)
+}
+
+pub fn has_same(parts: [Rule<Size>], wanted: Rule<Size>) -> Bool {
+  claim if result {
+    any part in parts { mean_the_same(part, wanted) }
+  }
+
+  parts.any(part => is_same(part, wanted))
+}
+
+// Rules that are the same give the same list.
+pub fn names_in(rule: Rule<Size>) -> List<Size> { rule.conditions().sorted() }
+
+// Rules that are the same are equal in this form. The reading order won't do, since it can't tell
+// "a and b" from "a or b".
+fn standard(rule: Rule<Size>) -> Rule<Size> {
+  claim mean_the_same(result, rule)
+
+  match rule {
+    :condition(_) => rule
+    :all_of(parts) => :all_of(standard_parts(parts))
+    :any_of(parts) => :any_of(standard_parts(parts))
+    :at_least(needed, parts) => :at_least(needed, standard_parts(parts))
+  }
+}
+
+fn standard_parts(parts: [Rule<Size>]) -> List<Rule<Size>> {
+  claim result.size == parts.size
+  claim every case: List<Size> {
+    result.count(part => is_met_in(part, case)) == parts.count(part => is_met_in(part, case))
+  }
+
+  parts.map(part => standard(part)).sorted_by(encoded)
+}
+
+// No two tidied rules give the same numbers.
+fn encoded(rule: Rule<Size>) -> List<Size> {
+  match rule {
+    :condition(number) => [0, number]
+    :all_of(parts) => [parts.size, parts.size] + parts.flat_map(encoded)
+    :any_of(parts) => [parts.size, 1] + parts.flat_map(encoded)
+    :at_least(needed, parts) => [parts.size, needed] + parts.flat_map(encoded)
+  }
+}
