@@ -83,9 +83,9 @@ fn Catalog.headings_of(self, line: Line, index: FactIndex) -> List<Heading> {
   headings
 }
 
-fn Catalog.rarest_of(self, numbers: [Size]) -> Size? {
-  numbers.min_by(number => @uses.get(number) else 0)
-}
+fn Catalog.rarest_of(self, numbers: [Size]) -> Size? { numbers.min_by(number => @uses_of(number)) }
+
+pub fn Catalog.uses_of(self, number: Size) -> Int { @uses.get(number) else 0 }
 
 // Adds the row under each heading, or takes it out if it's there.
 fn toggle(edit filed: Map<Heading, Rows>, headings: [Heading], row: Size) {
@@ -120,11 +120,7 @@ pub fn Catalog.rows_open_to(self, implied: [Size], index: FactIndex) -> List<Siz
     column = index.column_number(number) else continue
     before = copy words
     @change(edit words, :column(column), (_, word, filed) => word & ~filed)
-    @change(
-      edit words,
-      :value(number),
-      (at, word, filed) => word | (filed & (before.get(at) else 0)),
-    )
+    @change(edit words, :value(number), (at, word, filed) => word | (filed & before[at]))
   }
 
   var rows = List<Size>()
@@ -133,13 +129,20 @@ pub fn Catalog.rows_open_to(self, implied: [Size], index: FactIndex) -> List<Siz
 }
 
 // Combines each of `words` with the one that's filed at the same place under the heading.
-fn Catalog.change(self, edit words: [u64], heading: Heading, combined: fn(Size, u64, u64) -> u64) {
+inline fn Catalog.change(
+  self,
+  edit words: [u64],
+  heading: Heading,
+  combined: fn(Size, u64, u64) -> u64,
+) {
   for at, filed in @filed.get(heading) else return {
     // A word is still filed once its lines have been removed.
     if at < words.size { words[at] = combined(at, words[at], filed) }
   }
 }
 
+// Adds the rows that the word at `at` stands for. Nothing is proved of what's filed, so they're
+// checked here.
 fn Catalog.add_rows(self, edit rows: List<Size>, at: Size, word: u64) {
   proved require is_below(rows, @lines.size)
   claim is_below(rows, @lines.size)

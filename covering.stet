@@ -171,7 +171,8 @@ fn try_columns(
   // A value that no line has is the hardest to cover, so it settles the question alone.
   if values.any(value => not by_value.has(value)) {
     // allow(deep-input): each level has fewer lines than the last, and pays for them, so the depth
-    // is at most about the square root of the budget.
+    // is at most about the square root of the budget. Where that has no limit, every line has every
+    // column, so it's at most the square root of the table's size.
     return try_columns(indifferent, lines, edit holding, index, edit budget)
   }
 
@@ -207,8 +208,8 @@ spec fn has_marked(case: [Size], marks: [Bool]) -> Bool {
   }
 }
 
-// For each value in the column, returns the helpers that have it, as they'd be once
-// it's tried. Then it returns those that have none of the values.
+// For each value in the column, returns the helpers that have it, as they'd be once it's tried.
+// Then it returns those that have none of the values.
 fn split_by_value(
   helpers: [Helper],
   lines: [Line],

@@ -109,6 +109,7 @@ fn widened(lines: [Line], index: FactIndex, prices: [u32], edit budget: Budget) 
   claim agree(result, lines, index)
 
   table = Catalog.new(lines, index)
+  droppable = droppable_values(table, index)
   var found = Catalog.empty_for(lines), too_wide = Set<Line>()
   by_size = shortest_first(lines)
   for at, line in by_size {
@@ -119,10 +120,23 @@ fn widened(lines: [Line], index: FactIndex, prices: [u32], edit budget: Budget) 
     if is_covered_by_one(line, found, index) { continue }
 
     found.push(index.without_lower_steps(line), index)
-    widen_last(edit found, edit too_wide, table, index, prices, edit budget)
+    widen_last(edit found, edit too_wide, droppable, table, index, prices, edit budget)
   }
 
   found.lines
+}
+
+// The values that a line might do without. It needs those of a column that every line names, if
+// that has a value that no line accepts.
+fn droppable_values(table: Catalog, index: FactIndex) -> Set<Size> {
+  Set.of(
+    index.columns
+      .filter(values => {
+        values.all(value => table.uses_of(value) > 0)
+          or values.sum(value => table.uses_of(value)) < table.lines.size
+      })
+      .flatten()
+  )
 }
 
 // Drops the values that the last of `found` needn't name, dearest first. `too_wide` has lines that
@@ -130,6 +144,7 @@ fn widened(lines: [Line], index: FactIndex, prices: [u32], edit budget: Budget) 
 fn widen_last(
   edit found: Catalog,
   edit too_wide: Set<Line>,
+  droppable: Set<Size>,
   table: Catalog,
   index: FactIndex,
   prices: [u32],
@@ -144,7 +159,7 @@ fn widen_last(
   claim are_covered(old found.lines, found.lines, index)
 
   last = found.lines.size - 1
-  values = found.lines[last].filter(number => index.column_of(number) is not none)
+  values = found.lines[last].filter(number => droppable.has(number))
   for value in reverse values.sorted_by(number => prices[number]) {
     invariant found.lines.size == last + 1 and are_drawn_from(found.lines, table.lines)
 

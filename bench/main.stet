@@ -93,6 +93,8 @@ fn job_named(name: Str) -> Job {
       columns: [codes, ["basic", "pro"]],
     }
     "code_and_permit" => by_code([], at => [[codes[at], permits[at]]])
+    "some_need_a_permit" =>
+      by_code([], at => if at % 2 == 0 { [[codes[at]]] } else { [[codes[at], permits[at]]] })
     "code_or_permit" => by_code([], at => [[codes[at]], [permits[at]]])
     "two_large_columns" => by_code([permits], at => [[codes[at], permits[at]]])
     "8_of_30" => scattered(10_000, 8, 30)
