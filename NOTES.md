@@ -2,8 +2,8 @@
 
 ## Open questions
 - **How far does "absorbs" go in rule 12?** It goes by the parts as they're written, as it does for
-  lines. So `(b and e) or ((b or d) and (c or e))` may stay, though its first part adds nothing. That
-  showed in one of 800,000 drawn tables with facts.
+  lines. So `(b and e) or ((b or d) and (c or e))` may stay, though its first part adds nothing. Such
+  a part showed in one of 800,000 drawn tables with facts.
 
 ## Rules that must always hold
 1. The nested rule accepts exactly the cases that my lines accept. With facts, that goes for every

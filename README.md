@@ -149,13 +149,24 @@ keeps whichever is easier to read. So it can miss:
   table has it, but never makes one up. So [basic, trial], [staff, pro] and [staff, trial] only give
   `(basic or staff) and (pro or trial)` if [basic, pro] is there too.
 - **The best of both rules.** If the pruned one wins, it can keep a condition that the other lost.
-- **What's too hard to work out.** Each question about a line may look at as many lines as the table
-  has lines and conditions, and 10,000 more. If that doesn't settle it, the condition or the line
-  stays. That never happens if every line has a value from each column that the lines use.
+- **What's too hard to work out.** The search asks a question about each line, and about each of its
+  values. If it gives up on one, that line or value stays. It gives up:
+  - on a question that has looked at as many lines as the table has lines and conditions, and 10,000
+    more; and
+  - on all the remaining questions, once they've looked at 150 million lines between them. That
+    takes a second or two, and a few thousand lines that leave most columns open can reach it.
 
-Tables of 5,000 lines over six columns of five values took up to 1.5 s, where `factor` took up to
-0.6 s. Hundreds of columns cost more: 5,000 random lines of three values from 1,200 yes-or-no
-columns took 22 s, and a chain of 300 such columns, with lines of up to 300 values, took 5 s.
+  It never gives up if every line has a value from each column that the lines use. The promises
+  above hold even where it does. It counts lines and not time, so the same input always gives the
+  same rule.
+
+| Table | With facts | `factor` |
+|-|-|-|
+| 5,000 lines over six columns of five values | 0.8 s | 0.3 s |
+| 40,000 lines, each one code from a column of 41,000 | 0.3 s | 0.03 s |
+| 10,000 random lines that answer eight of 30 yes-or-no columns | 3.5 s | 1.5 s |
+| 5,000 random lines that answer three of 1,200 such columns | 3.5 s | 2.4 s |
+| A chain of 300 such columns, with lines of up to 300 values | 2 s | 0.4 s |
 
 ## When a text is quoted
 A condition's text is quoted where it could pass for part of the rule, or for another text, as in
@@ -176,15 +187,15 @@ The short outline also quotes a text that:
 - begins with `all of:`, `any of:` or `at least N of:` and then a space, on a line of its own, as in
   `- "any of: a, b"`. N is any run of digits. This goes for every width.
 
-Wherever these rules speak of a space, even inside a heading, these count too: U+00A0, U+1680, U+2000
-to U+200A, U+202F, U+205F and U+3000. Each still prints as it is.
+Wherever these rules speak of a space, even inside a heading, these count too: U+00A0, U+1680,
+U+2000 to U+200A, U+202F, U+205F and U+3000. Each still prints as it is.
 
 Every other text prints as it is. All this also goes for a rule that's a single condition, and for
 one that you build by hand.
 
-**Quoting doesn't show all that's hidden.** Other invisible characters, such as a zero-width space or
-a mark that changes the direction of text, stay as they are. So do different texts that look alike,
-such as `Köln` with its ö as one code point and as two.
+**Quoting doesn't show all that's hidden.** Other invisible characters, such as a zero-width space
+or a mark that changes the direction of text, stay as they are. So do different texts that look
+alike, such as `Köln` with its ö as one code point and as two.
 
 Inside the quotes, a double quote is written `\"`, a backslash `\\`, a line feed `\n`, a carriage
 return `\r` and a tab `\t`. U+2028 and U+2029 are `\u2028` and `\u2029`. Any other control character
@@ -245,8 +256,8 @@ For any rule, including one that you build by hand:
 The limits of all these proofs:
 - What they say about a result only applies if the call returns one.
 - They cover any lines and costs, but not every type of condition. Factoring, `short_outline` and
-  the one-line form are proved for a sample type that can have any text (proved.stet). A rule's other
-  calls are proved for `Int`.
+  the one-line form are proved for a sample type that can have any text (proved.stet). A rule's
+  other calls are proved for `Int`.
 - They assume that a condition's cost and text are the same each time that they're asked for, and
   that your code for those ends and doesn't panic.
 
@@ -266,7 +277,9 @@ The limits of all these proofs:
 - That the stack is deep enough, which is tested with a rule of 200 levels. A table needs about
   n² / 8 conditions, counting repeats, to nest n levels deep.
 - How long factoring takes. The proof that it ends sets no limit, and the times above were measured
-  by hand.
+  by hand. test/large_tables.sh holds tables with a large column, or many open ones, to 10 s.
+- That the search never gives up if every line has a value from each column. Small drawn tables are
+  tried with any budget, and slow/two_majorities.sh, which is run by hand, tries a large one.
 - How much memory `factor` takes. Tables of six shapes are held to a megabyte, and a kilobyte more
   for each condition in each line. No test limits the memory that facts take.
 - That `cost_of` is asked about each condition once at most.

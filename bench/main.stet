@@ -99,7 +99,7 @@ fn job_named(name: Str) -> Job {
     "two_large_columns" => by_code([permits], at => [[codes[at], permits[at]]])
     "8_of_30" => scattered(10_000, 8, 30)
     "3_of_60" => Job { ..scattered(400, 3, 60), expected: "always" }
-    "5_of_30" => scattered(10_000, 5, 30)
+    "5_of_30" => Job { ..scattered(10_000, 5, 30), expected: "always" }
     "14_of_30" => scattered(5000, 14, 30)
     "30_of_100" => scattered(2000, 30, 100)
     "3_of_1200" => scattered(3000, 3, 1200)
