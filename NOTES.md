@@ -2,8 +2,8 @@
 
 ## Open questions
 - **How far does "absorbs" go in rule 12?** It goes by the parts as they're written, as it does for
-  lines. So `(b and e) or ((b or d) and (c or e))` may stay, though its first part adds nothing. Such
-  a part showed in one of 800,000 drawn tables with facts.
+  lines. So `(b and e) or ((b or d) and (c or e))` may stay, though its first part adds nothing.
+  Such a part showed in one of 800,000 drawn tables with facts.
 
 ## Rules that must always hold
 1. The nested rule accepts exactly the cases that my lines accept. With facts, that goes for every
@@ -21,8 +21,8 @@
      or costs the same and names fewer conditions, each counted as often as it appears.
 7. Factoring always ends, and only panics if it runs out of memory or stack, or a total overflows.
 8. Whatever my conditions' texts are, each printed form of a returned rule reads back as that rule
-   and no other, with every text exactly as it was. No text passes for part of the rule by any of the
-   spaces that README.md lists, and none of its control characters is shown bare.
+   and no other, with every text exactly as it was. No text passes for part of the rule by any of
+   the spaces that README.md lists, and none of its control characters is shown bare.
 9. Facts never make the rule worse. I get the very rule that I'd get without them, unless the new
    one is cheaper, or costs the same and names fewer conditions, counting repeats.
 10. In the short outline, a group that's put on one line never runs past the width.
