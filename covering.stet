@@ -65,8 +65,6 @@ pub fn ask(
 
   var helpers = List<Helper>()
   for row in rows {
-    invariant are_helpers(helpers, others.lines, holding)
-
     helper = helper_at(row, others.lines, holding, index) else continue
     if helper.missing == 0 { return :yes }
     helpers.push(helper)

@@ -130,7 +130,6 @@ pub fn factor_with_facts<C: Key + Copy + Owned + Shown>(
 
   check_facts(facts, lines)
   kept = tables.drop_absorbed(lines)
-  proof tables.what_absorption_keeps(kept, lines)
 
   // The lines are factored twice, so each cost is asked for here and remembered.
   used = tables.in_text_order(kept)

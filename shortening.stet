@@ -113,7 +113,6 @@ fn widened(lines: [Line], index: FactIndex, prices: [u32], edit budget: Budget) 
   var found = Catalog.empty_for(lines), too_wide = Set<Line>()
   by_size = shortest_first(lines)
   for at, line in by_size {
-    invariant are_drawn_from(found.lines, lines)
     invariant are_covered(found.lines, lines, index)
       and are_covered(by_size[..at], found.lines, index)
 

@@ -17,11 +17,3 @@ pub proof fn joining_adds_no_controls(texts: [[u8]], separator: [u8]) {
 
   if texts.size > 1 { joining_adds_no_controls(texts[..texts.size - 1], separator) }
 }
-
-pub proof fn has_no_line_feed(text: [u8]) {
-  require has_no_controls(text)
-  decreases text.size
-  claim not text.has('\n')
-
-  if text.size > 0 { has_no_line_feed(text[utf8_width(text[0])..]) }
-}

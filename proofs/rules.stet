@@ -52,5 +52,5 @@ proof fn joining_adds_line_feeds(lines: [[u8]]) {
   claim line_feeds(lines.join("\n")) + 1 == lines.size
 
   // The claims on the lines go by code points, and this one by bytes.
-  prove every line in lines { not line.has('\n') } by { quoting.has_no_line_feed(line) }
+  prove every line in lines { not line.has('\n') }
 }
