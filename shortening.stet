@@ -97,8 +97,16 @@ pub fn needed_lines(live: [Line], index: FactIndex, prices: [u32], budget: Budge
 fn spell_out_columns(live: [Line], index: FactIndex) -> Bool {
   proved require are_below(live, index.count())
 
-  Set.of(live.map(line => line.filter_map(number => index.column_number(number)).sorted())).size
-    <= 1
+  first = columns_named(live.first() else return true, index)
+  live.all(line => columns_named(line, index) == first)
+}
+
+fn columns_named(line: Line, index: FactIndex) -> List<Size> {
+  proved require is_below(line, index.count())
+
+  var columns = List<Size>()
+  for number in line { columns.push(index.column_number(number) else continue) }
+  columns.sorted()
 }
 
 // Drops from each line its lower steps, and then the values that it needn't name.
