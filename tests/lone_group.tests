@@ -1,5 +1,5 @@
 // A lone "any two of these four" is never broken up for a rule that's no easier to read. The plain
-// answer is worked out here by brute force, from the words of NOTES.md.
+// answer is worked out here by brute force, from the words of README.md.
 
 import factoring { Rule, factor }
 import random
