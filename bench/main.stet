@@ -7,16 +7,19 @@ import tasks
 
 type Problem = no_such_table(Text) | wrong_rule
 
-// If no rule is expected, any will do that costs no more than the one without facts.
+// If no rule is expected, any will do that costs no more than the one without facts, and has the
+// expected cost if there is one. Where the search gives up, that cost shows a change in its budget.
 data Job {
   lines: List<List<Text>>,
   columns: List<List<Text>>,
   expected: Text? = none,
+  expected_cost: Int? = none,
   time_limit: Duration = 10s,
 }
 
 fn Job.is_answered_by(self, rule: Rule<Text>) -> Bool {
   if @expected is some(text) { return "{rule}" == text }
+  if @expected_cost is some(cost) and rule.cost(_ => 1) != cost { return false }
   rule.cost(_ => 1) <= factor(@lines, _ => 1).cost(_ => 1)
 }
 
@@ -97,12 +100,12 @@ fn job_named(name: Str) -> Job {
       by_code([], at => if at % 2 == 0 { [[codes[at]]] } else { [[codes[at], permits[at]]] })
     "code_or_permit" => by_code([], at => [[codes[at]], [permits[at]]])
     "two_large_columns" => by_code([permits], at => [[codes[at], permits[at]]])
-    "8_of_30" => scattered(10_000, 8, 30)
+    "8_of_30" => Job { ..scattered(10_000, 8, 30), expected_cost: 45_776 }
     "3_of_60" => Job { ..scattered(400, 3, 60), expected: "always" }
     "5_of_30" => Job { ..scattered(10_000, 5, 30), expected: "always" }
-    "14_of_30" => scattered(5000, 14, 30)
-    "30_of_100" => scattered(2000, 30, 100)
-    "3_of_1200" => scattered(3000, 3, 1200)
+    "14_of_30" => Job { ..scattered(5000, 14, 30), expected_cost: 43_891 }
+    "30_of_100" => Job { ..scattered(2000, 30, 100), expected_cost: 49_133 }
+    "3_of_1200" => Job { ..scattered(3000, 3, 1200), expected_cost: 6825 }
     else => fail Problem.no_such_table(name)
   }
 }

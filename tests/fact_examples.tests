@@ -27,6 +27,25 @@ test "a column is left out only if every value is accepted" {
   expect with_facts("annual; monthly") == "always"
 }
 
+test "no lines are still never, and an empty line is still always" {
+  expect "{factor_with_facts<Text>([], facts, _ => 1)}" == "never"
+  expect "{factor_with_facts<Text>([[]], facts, _ => 1)}" == "always"
+}
+
+test "a blank is a value like any other" {
+  plan: List<Fact<Text>> = [:column(["", "basic", "pro"])]
+  lines: List<List<Text>> = [["", "member"], ["basic", "member"], ["pro", "member"]]
+  expect "{factor_with_facts(lines[..2], plan, _ => 1)}" == `member and ("" or basic)`
+  expect "{factor_with_facts(lines, plan, _ => 1)}" == "member"
+}
+
+test "any two of four gives way to what a fact says about its members" {
+  pairs = lines_of("ab ac ad bc bd cd")
+  expect "{factor_with_facts(pairs, [:column(['a', 'b'])], _ => 1)}" == "c or d"
+  expect "{factor_with_facts(pairs, [:column(['a', 'b', 'c', 'd'])], _ => 1)}" == "never"
+  expect "{factor_with_facts(pairs, [:scale(['a', 'b', 'c', 'd'])], _ => 1)}" == "b"
+}
+
 test "a line with two values of a column accepts nothing" {
   expect with_facts("basic, pro, coupon; plus, eu") == "eu and plus"
   expect with_facts("basic, pro, coupon") == "never"
@@ -36,6 +55,17 @@ test "a dead line can still complete a product" {
   table = "basic, pro; basic, trial; staff, pro; staff, trial"
   expect with_facts(table) == "(basic or staff) and (pro or trial)"
   expect with_facts(table) == without_facts(table)
+}
+
+test "a dead line isn't made up to complete a product" {
+  expect with_facts("basic, trial; staff, pro; staff, trial")
+    == "(basic and trial) or (staff and (pro or trial))"
+}
+
+test "lower steps that cost nothing still go, since the rule then names fewer conditions" {
+  lines = lines_in("over 18, over 21, over 65")
+  expect "{factor(lines, _ => 0)}" == "over 18 and over 21 and over 65"
+  expect "{factor_with_facts(lines, facts, _ => 0)}" == "over 65"
 }
 
 test "a lower step stays unless leaving it out is cheaper" {
@@ -91,6 +121,20 @@ test "a column that changes no answer is left out beside a group that has dead l
 
   rule = factor_with_facts(lines, facts + [:scale(["low", "mid", "top"])], _ => 1)
   expect "{rule}" == "over 65 and at least 3 of (a, b, c, d, low, mid, top)"
+}
+
+test "a shortened rule is quoted and laid out like any other" {
+  lines: List<List<Text>> = [
+    ["citizen or resident", "annual"],
+    ["citizen or resident", "monthly"],
+    ["staff, retired", "annual"],
+  ]
+
+  rule = factor_with_facts(lines, facts, _ => 1)
+  expect "{rule}" == `"citizen or resident" or (annual and "staff, retired")`
+  expect rule.short_outline(34)
+    == "any of:\n- citizen or resident\n" + `- all of: annual, "staff, retired"`
+  expect rule.short_outline(33) == rule.outline()
 }
 
 test "the README's example, and what goes wrong if its column lacks a value" {

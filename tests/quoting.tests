@@ -35,6 +35,10 @@ test "texts that differ only in what can't be seen are told apart" {
     == ["any of:", `- ""`, "- member", `- "member\r"`, `- "member "`]
 }
 
+test "texts that only look alike are neither refused nor quoted" {
+  expect "{rule_for([["K\u{f6}ln"], ["Ko\u{308}ln"]])}" == "Ko\u{308}ln or K\u{f6}ln"
+}
+
 test "only a whole word counts as an \"or\", and a quote inside a text is escaped" {
   rule = rule_for([["zone A OR B", "ordered", "make_or_model", `5" A\B`]])
   expect "{rule}" == `"5\" A\\B" and make_or_model and ordered and "zone A OR B"`
