@@ -1,22 +1,13 @@
 // Whether some lines accept every possible case of another, which is to say that they cover it.
-//
-// An exact answer can take exponential time, so questions have a budget, and give up once it's
-// spent.
+// A question can give up, and budgets.stet says when.
 
+import ./budgets { Budget, Question }
 import ./catalog { Catalog }
 import ./fact_index { FactIndex }
 import ./lines { Line, any_holds, are_below, asks_for_all, is_below, is_true }
 import ./tables { some_line_holds }
 
 pub type Answer = yes | no | gave_up
-
-// How many times a line may be looked at. `per_question` is for trying columns value by value.
-// `unspent` is for all the questions to come, and also pays for gathering the lines that could
-// help.
-pub data Budget { per_question: i128, unspent: i128 }
-
-// Which way a question goes through a catalog's lines.
-pub type Order = oldest_first | newest_first
 
 // `others` accept every possible case of `line`.
 pub spec fn cover(others: [Line], line: [Size], index: FactIndex) -> Bool {
@@ -43,25 +34,24 @@ fn some_row_holds(lines: [Line], rows: [Size], holding: [Bool]) -> Bool {
   rows.any(row => lines[row].all(number => holding[number]))
 }
 
-// Whether `others` cover `line` between them. `limit` and `unspent` are the two parts of a Budget.
+// Whether `others` cover `line` between them.
 pub fn ask(
   line: Line,
   others: Catalog,
-  order: Order,
+  question: Question,
   index: FactIndex,
-  limit: i128,
-  edit unspent: i128,
+  edit budget: Budget,
 ) -> Answer {
   proved require is_below(line, index.count()), are_below(others.lines, index.count())
   claim if result == :yes { cover(others.lines, line, index) }
 
-  if unspent <= 0 { return :gave_up }
+  if budget.is_spent() { return :gave_up }
 
   implied = index.implied_by(line)
   var holding = index.marked(implied)
   var rows = others.rows_open_to(implied, index)
-  unspent -= rows.size
-  if order == :newest_first { rows.reverse() }
+  budget.unspent -= rows.size
+  if question == :quick { rows.reverse() }
 
   var helpers = List<Helper>()
   for row in rows {
@@ -70,12 +60,12 @@ pub fn ask(
     helpers.push(helper)
   }
 
-  allowed = min(limit, unspent)
-  if allowed <= 0 { return :gave_up }
+  allowance = budget.allowance(question)
+  if allowance <= 0 { return :gave_up }
 
-  var left = allowed
-  answer = try_columns(helpers, others.lines, edit holding, index, edit left)
-  unspent -= allowed - left
+  var looks_left = allowance
+  answer = try_columns(helpers, others.lines, edit holding, index, edit looks_left)
+  budget.unspent -= allowance - looks_left
   answer
 }
 
@@ -142,14 +132,14 @@ fn try_columns(
   lines: [Line],
   edit holding: List<Bool>,
   index: FactIndex,
-  edit budget: i128,
+  edit looks_left: i128,
 ) -> Answer {
   proved require are_helpers(helpers, lines, holding),
     are_below(lines, index.count()),
     holding.size == index.count()
-  decreases max(budget, 0)
+  decreases max(looks_left, 0)
   claim terminates
-  claim min(old budget, 0) <= budget <= old budget
+  claim min(old looks_left, 0) <= looks_left <= old looks_left
   claim holding == old holding
   claim every case: List<Size> {
     if result == :yes and index.allows(case) and has_marked(case, holding) {
@@ -157,8 +147,8 @@ fn try_columns(
     }
   }
 
-  if helpers.size > budget { return :gave_up }
-  budget -= helpers.size
+  if helpers.size > looks_left { return :gave_up }
+  looks_left -= helpers.size
 
   nearest = helpers.min_by(helper => helper.missing) else return :no
   first = lines[nearest.row].first_where(number => not holding[number]) else return :yes
@@ -169,9 +159,9 @@ fn try_columns(
   // A value that no line has is the hardest to cover, so it settles the question alone.
   if values.any(value => not by_value.has(value)) {
     // allow(deep-input): each level has fewer lines than the last, and pays for them, so the depth
-    // is at most about the square root of the budget. Where that has no limit, every line has every
-    // column, so it's at most the square root of the table's size.
-    return try_columns(indifferent, lines, edit holding, index, edit budget)
+    // is at most about the square root of the allowance. Where that has no limit, every line has
+    // every column, so it's at most the square root of the table's size.
+    return try_columns(indifferent, lines, edit holding, index, edit looks_left)
   }
 
   for at, value in values {
@@ -192,7 +182,7 @@ fn try_columns(
     }
 
     answer =
-      try_columns(by_value[value] + copy indifferent, lines, edit holding, index, edit budget)
+      try_columns(by_value[value] + copy indifferent, lines, edit holding, index, edit looks_left)
     holding[value] = was_holding
     if answer != :yes { return answer }
   }

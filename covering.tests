@@ -21,9 +21,9 @@ fn small_cases() -> List<Line> {
   cases
 }
 
-fn answer_for(line: Line, others: [Line], budget: Int) -> Answer {
-  var unspent: i128 = 1_000_000
-  ask(line, Catalog.new(others, small_index()), :oldest_first, small_index(), budget, edit unspent)
+fn answer_for(line: Line, others: [Line], allowance: Int) -> Answer {
+  var budget = Budget { per_full_question: allowance, unspent: 1_000_000 }
+  ask(line, Catalog.new(others, small_index()), :full, small_index(), edit budget)
 }
 
 test "a line is covered exactly if the others accept all its possible cases" (
@@ -51,10 +51,10 @@ test "a question that runs out of budget gives up" {
 
 test "questions share what's unspent, and pay for gathering their lines too" {
   others = Catalog.new([[0, 2], [0, 3], [1]], small_index())
-  var unspent: i128 = 21
-  expect ask([], others, :oldest_first, small_index(), 8, edit unspent) == :yes
-  expect unspent == 10
-  expect ask([], others, :oldest_first, small_index(), 8, edit unspent) == :gave_up
+  var budget = Budget { per_full_question: 8, unspent: 21 }
+  expect ask([], others, :full, small_index(), edit budget) == :yes
+  expect budget.unspent == 10
+  expect ask([], others, :full, small_index(), edit budget) == :gave_up
 }
 
 fn accepts(lines: [Line], case: Line) -> Bool { lines.any(line => line.all(n => case.has(n))) }
@@ -73,7 +73,8 @@ test "a catalog of several words of rows still finds every cover as lines come a
   filler = drawn_line(6, edit rng)
   var model =
     List.filled_by(135, _ => if rng.below(8) == 0 { drawn_line(3, edit rng) } else { filler })
-  var catalog = Catalog.new(model, index), unspent = i128.max_value()
+  var catalog = Catalog.new(model, index)
+  var budget = Budget { ..Budget.unlimited(), per_full_question: 10_000 }
   for _ in 0..40 {
     row = rng.below(model.size)
     expect catalog.swap_remove(row, index) == model.swap_remove(row)
@@ -82,8 +83,8 @@ test "a catalog of several words of rows still finds every cover as lines come a
     own_cases = cases.filter(case => accepts([line], case))
     expect is_covered_by_one(line, catalog, index)
       == model.any(other => own_cases.all(case => accepts([other], case)))
-    for order in Order.all {
-      expect ask(line, catalog, order, index, 10_000, edit unspent)
+    for question in Question.all {
+      expect ask(line, catalog, question, index, edit budget)
         == if own_cases.all(case => accepts(model, case)) { :yes } else { :no }
     }
 

@@ -2,6 +2,7 @@
 
 part proofs/improving
 
+import ./budgets { Budget }
 import ./building { are_labels, is_same_case, is_within, labeled }
 import ./fact_index { FactIndex }
 import ./factoring { factor }
@@ -68,7 +69,7 @@ fn best_rule<C: Key + Copy + Owned + Shown>(
 
   prices = conditions.map(condition => cost_in(costs, condition))
   live = shortening.live_lines(lines, index)
-  needed = shortening.needed_lines(live, index, prices, shortening.budget_for(live))
+  needed = shortening.needed_lines(live, index, prices, Budget.for_table(live))
 
   alive = shortening.without_dead_conditions(plain, live)
   proof dead_conditions_change_nothing(alive, plain, live, lines, index)

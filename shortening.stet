@@ -2,9 +2,10 @@
 
 part proofs/shortening
 
+import ./budgets { Budget }
 import ./building { is_settled, is_within, settled }
 import ./catalog { Catalog }
-import ./covering { Budget, ask, is_covered_by_one }
+import ./covering { ask, is_covered_by_one }
 import ./fact_index { FactIndex }
 import ./kernels
 import ./lines {
@@ -12,14 +13,6 @@ import ./lines {
 }
 import ./rules { Rule, is_met_in, mentions }
 import ./tables { is_shared, some_line_holds }
-import ./weighing { plus }
-
-// What a question may spend beyond the size of the table, so that a small one is answered exactly.
-const spare_budget = 10_000
-
-// What all the questions about a table may spend together. It counts steps and not time, so that
-// the same input always gives the same rule.
-const total_budget = 150_000_000
 
 // The two lists of lines accept the same possible cases.
 pub spec fn agree(first: [Line], second: [Line], index: FactIndex) -> Bool {
@@ -65,14 +58,7 @@ pub fn live_lines(lines: [Line], index: FactIndex) -> List<Line> {
     if not index.has_clash(line) { possible.push(line) }
   }
 
-  without_covered(possible, index, Budget { per_question: 0, unspent: 0 })
-}
-
-pub fn budget_for(live: [Line]) -> Budget {
-  Budget {
-    per_question: plus(mention_count(live), live.size + spare_budget),
-    unspent: total_budget,
-  }
+  without_covered(possible, index, :one_line)
 }
 
 // Returns fewer and shorter lines that accept the same possible cases as the live ones. `budget`
@@ -84,13 +70,12 @@ pub fn needed_lines(live: [Line], index: FactIndex, prices: [u32], budget: Budge
 
   // If the lines spell out their columns, each try that succeeds stands for a line of its own, and
   // the first that fails ends the question. So no question takes exponential time.
-  unlimited = Budget { per_question: i128.max_value(), unspent: i128.max_value() }
-  var allowed = if spell_out_columns(live, index) { copy unlimited } else { copy budget }
+  var allowed = if spell_out_columns(live, index) { Budget.unlimited() } else { copy budget }
 
   wide = widened(live, index, prices, edit allowed)
   prove are_below(wide, prices.size)
   cheapest_first = wide.sorted_by(line => (line.sum(number => Int(prices[number])), line.size))
-  without_covered(cheapest_first, index, allowed)
+  without_covered(cheapest_first, index, :several_lines(allowed))
 }
 
 // Whether every line has a value from each column that the lines use.
@@ -179,10 +164,8 @@ fn widen_last(
 
     // The lines that are already widened often settle it in a step, where the table would take
     // many.
-    var answer = ask(wider, found, :newest_first, index, spare_budget, edit budget.unspent)
-    if answer != :yes {
-      answer = ask(wider, table, :oldest_first, index, budget.per_question, edit budget.unspent)
-    }
+    var answer = ask(wider, found, :quick, index, edit budget)
+    if answer != :yes { answer = ask(wider, table, :full, index, edit budget) }
 
     if answer == :yes {
       _ = found.swap_remove(last, index)
@@ -197,22 +180,25 @@ fn widen_last(
   }
 }
 
+// What may cover a line. It takes a budget to compare a line with several others at once.
+type CoveredBy = one_line | several_lines(Budget)
+
 // Goes from the last line to the first, and drops each one that the remaining others cover.
-fn without_covered(lines: [Line], index: FactIndex, budget: Budget) -> List<Line> {
+fn without_covered(lines: [Line], index: FactIndex, take covered_by: CoveredBy) -> List<Line> {
   proved require are_below(lines, index.count())
   claim every line in result { lines.has(line) }
   claim agree(result, lines, index)
 
-  var left = Catalog.new(lines, index), unspent = budget.unspent
+  var left = Catalog.new(lines, index)
   for at in reverse 0..lines.size {
     // No possible case is lost, even if two lines cover each other.
     invariant agree(left.lines, lines, index)
 
     line = left.swap_remove(at, index)
-    is_needless = if unspent <= 0 {
-      is_covered_by_one(line, left, index)
+    is_needless = if edit covered_by is :several_lines(budget) and not budget.is_spent() {
+      ask(line, left, :full, index, edit budget) == :yes
     } else {
-      ask(line, left, :oldest_first, index, budget.per_question, edit unspent) == :yes
+      is_covered_by_one(line, left, index)
     }
 
     if not is_needless { left.push(line, index) }
