@@ -4,22 +4,22 @@
 import ./budgets { Budget, Question }
 import ./catalog { Catalog }
 import ./fact_index { FactIndex }
-import ./lines { Line, any_holds, are_below, asks_for_all, is_below, is_true }
+import ./lines { Line, any_holds, are_below, is_below, is_true }
 import ./tables { some_line_holds }
 
 pub type Answer = yes | no | gave_up
 
-// `others` accept every possible case of `line`.
-pub spec fn cover(others: [Line], line: [Size], index: FactIndex) -> Bool {
+// `others` accept every possible case that `lines` do.
+pub spec fn are_covered(lines: [Line], others: [Line], index: FactIndex) -> Bool {
   every case: List<Size> {
-    if index.allows(case) and asks_for_all(case, line) { some_line_holds(others, case) }
+    if index.allows(case) and some_line_holds(lines, case) { some_line_holds(others, case) }
   }
 }
 
 // Whether a single one of `others` covers `line`. That takes no budget.
 pub fn is_covered_by_one(line: Line, others: Catalog, index: FactIndex) -> Bool {
   proved require is_below(line, index.count()), are_below(others.lines, index.count())
-  claim if result { cover(others.lines, line, index) }
+  claim if result { are_covered([line], others.lines, index) }
 
   implied = index.implied_by(line)
   holding = index.marked(implied)
@@ -43,7 +43,7 @@ pub fn ask(
   edit budget: Budget,
 ) -> Answer {
   proved require is_below(line, index.count()), are_below(others.lines, index.count())
-  claim if result == :yes { cover(others.lines, line, index) }
+  claim if result == :yes { are_covered([line], others.lines, index) }
 
   if budget.is_spent() { return :gave_up }
 

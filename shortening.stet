@@ -5,7 +5,7 @@ part proofs/shortening
 import ./budgets { Budget }
 import ./building { is_settled, is_within, settled }
 import ./catalog { Catalog }
-import ./covering { ask, is_covered_by_one }
+import ./covering { are_covered, ask, is_covered_by_one }
 import ./fact_index { FactIndex }
 import ./kernels
 import ./lines {
@@ -20,13 +20,6 @@ pub spec fn agree(first: [Line], second: [Line], index: FactIndex) -> Bool {
     if index.allows(case) {
       some_line_holds(first, case) == some_line_holds(second, case)
     }
-  }
-}
-
-// `others` accept every possible case that `lines` do.
-spec fn are_covered(lines: [Line], others: [Line], index: FactIndex) -> Bool {
-  every case: List<Size> {
-    if index.allows(case) and some_line_holds(lines, case) { some_line_holds(others, case) }
   }
 }
 
