@@ -7,7 +7,9 @@ import ./building { are_labels, is_same_case, is_within, labeled }
 import ./fact_index { FactIndex }
 import ./factoring { factor }
 import ./facts { Fact, all_conditions, are_refused, bear_on, index_of, is_possible }
-import ./lines { Line, appears_in, are_below, asks_for_all, is_below, mention_count, only_adds_to }
+import ./lines {
+  Line, appears_in, are_below, are_drawn_from, asks_for_all, is_below, mention_count, only_adds_to,
+}
 import ./rules { Rule, is_met_in, mentions }
 import ./shortening { is_rule_for }
 import ./tables { SameText, is_in_text_order, is_shared, is_used, some_line_holds }

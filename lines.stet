@@ -31,6 +31,13 @@ pub spec fn appears_in(part: Size, lines: [Line]) -> Bool {
   any line in lines { line.has(part) }
 }
 
+// Each of `lines` only has parts that are in `sources`.
+pub spec fn are_drawn_from(lines: [Line], sources: [Line]) -> Bool {
+  every line in lines {
+    every number in line { appears_in(number, sources) }
+  }
+}
+
 // The lines only have parts whose numbers are less than `count`.
 pub spec fn are_below(lines: [Line], count: Int) -> Bool {
   every line in lines { is_below(line, count) }

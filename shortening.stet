@@ -5,14 +5,13 @@ part proofs/shortening
 import ./budgets { Budget }
 import ./building { is_settled, is_within, settled }
 import ./catalog { Catalog }
-import ./covering { are_covered, ask, is_covered_by_one }
+import ./covering { ask, is_covered_by_one }
 import ./fact_index { FactIndex }
 import ./kernels
-import ./lines {
-  Line, appears_in, are_below, asks_for_all, is_below, mention_count, shortest_first,
-}
+import ./lines { Line, appears_in, are_below, are_drawn_from, is_below }
 import ./rules { Rule, is_met_in, mentions }
 import ./tables { is_shared, some_line_holds }
+import ./widening { widened }
 
 // The two lists of lines accept the same possible cases.
 pub spec fn agree(first: [Line], second: [Line], index: FactIndex) -> Bool {
@@ -27,13 +26,6 @@ pub spec fn agree(first: [Line], second: [Line], index: FactIndex) -> Bool {
 pub spec fn is_rule_for(rule: Rule<Size>, lines: [Line], index: FactIndex) -> Bool {
   every case: List<Size> {
     if index.allows(case) { is_met_in(rule, case) == some_line_holds(lines, case) }
-  }
-}
-
-// Each of `lines` only has conditions that are in `sources`.
-pub spec fn are_drawn_from(lines: [Line], sources: [Line]) -> Bool {
-  every line in lines {
-    every number in line { appears_in(number, sources) }
   }
 }
 
@@ -85,92 +77,6 @@ fn columns_named(line: Line, index: FactIndex) -> List<Size> {
   var columns = List<Size>()
   for number in line { columns.push(index.column_number(number) else continue) }
   columns.sorted()
-}
-
-// Drops from each line its lower steps, and then the values that it needn't name.
-// If it could do without any other condition, then the other lines cover it, so it isn't needed.
-fn widened(lines: [Line], index: FactIndex, prices: [u32], edit budget: Budget) -> List<Line> {
-  proved require are_below(lines, index.count()), prices.size == index.count()
-  claim are_drawn_from(result, lines)
-  claim agree(result, lines, index)
-
-  table = Catalog.new(lines, index)
-  droppable = droppable_values(table, index)
-  var found = Catalog.empty_for(lines), too_wide = Set<Line>()
-  by_size = shortest_first(lines)
-  for at, line in by_size {
-    invariant are_covered(found.lines, lines, index)
-      and are_covered(by_size[..at], found.lines, index)
-
-    if is_covered_by_one(line, found, index) { continue }
-
-    found.push(index.without_lower_steps(line), index)
-    widen_last(edit found, edit too_wide, droppable, table, index, prices, edit budget)
-  }
-
-  found.lines
-}
-
-// The values that a line might do without. It needs those of a column that every line names, if
-// that has a value that no line accepts.
-fn droppable_values(table: Catalog, index: FactIndex) -> Set<Size> {
-  Set.of(
-    index.columns
-      .filter(values => {
-        values.all(value => table.uses_of(value) > 0)
-          or values.sum(value => table.uses_of(value)) < table.lines.size
-      })
-      .flatten()
-  )
-}
-
-// Drops the values that the last of `found` needn't name, dearest first. `too_wide` has lines that
-// the table is known not to cover.
-fn widen_last(
-  edit found: Catalog,
-  edit too_wide: Set<Line>,
-  droppable: Set<Size>,
-  table: Catalog,
-  index: FactIndex,
-  prices: [u32],
-  edit budget: Budget,
-) {
-  proved require found.lines.size > 0,
-    prices.size == index.count(),
-    are_below(table.lines, index.count())
-  proved require are_drawn_from(found.lines, table.lines),
-    are_covered(found.lines, table.lines, index)
-  claim are_drawn_from(found.lines, table.lines) and are_covered(found.lines, table.lines, index)
-  claim are_covered(old found.lines, found.lines, index)
-
-  last = found.lines.size - 1
-  values = found.lines[last].filter(number => droppable.has(number))
-  for value in reverse values.sorted_by(number => prices[number]) {
-    invariant found.lines.size == last + 1 and are_drawn_from(found.lines, table.lines)
-
-    // It loses no case, and never accepts a possible one that the table rejects.
-    invariant are_covered(old found.lines, found.lines, index)
-      and are_covered(found.lines, table.lines, index)
-
-    wider = found.lines[last].filter(number => number != value)
-    if too_wide.has(wider) { continue }
-
-    // The lines that are already widened often settle it in a step, where the table would take
-    // many.
-    var answer = ask(wider, found, :quick, index, edit budget)
-    if answer != :yes { answer = ask(wider, table, :full, index, edit budget) }
-
-    if answer == :yes {
-      _ = found.swap_remove(last, index)
-      found.push(wider, index)
-    } else if answer == :no
-        and index.column_of(value) is some(column)
-        and column.size > wider.size {
-      // Each of the column's values could raise this question again. Remembering it for a small
-      // column would save little, and take gigabytes for very long lines.
-      too_wide.add(wider)
-    }
-  }
 }
 
 // What may cover a line. It takes a budget to compare a line with several others at once.

@@ -121,7 +121,7 @@ proof fn sparing_of_given_lines(
   lines: [Line],
 ) {
   require is_sparing(named, shortened), every line in live { lines.has(line) }
-  require shortening.are_drawn_from(shortened, needed), shortening.are_drawn_from(needed, live)
+  require are_drawn_from(shortened, needed), are_drawn_from(needed, live)
   require shortening.still_share(shortened, live)
   claim is_sparing(named, lines)
 }
