@@ -179,53 +179,6 @@ pub spec fn means_the_same<C: Equal + Owned>(
   }
 }
 
-// Puts "always" in the place of each `fixed` condition that's in `holding`, and "never" in the
-// place of the other fixed ones.
-pub fn settled(rule: Rule<Size>, fixed: Set<Size>, holding: Set<Size>) -> Rule<Size> {
-  claim is_within(mentions(result), mentions(rule))
-  claim every case: List<Size> {
-    every changed: List<Size> {
-      if is_settled(changed, case, mentions(rule), fixed, holding) {
-        is_met_in(result, case) == is_met_in(rule, changed)
-      }
-    }
-  }
-
-  match rule {
-    :condition(number) => if fixed.has(number) { constant(holding.has(number)) } else { rule }
-    :all_of(parts) => :all_of(settled_parts(parts, fixed, holding))
-    :any_of(parts) => :any_of(settled_parts(parts, fixed, holding))
-    :at_least(needed, parts) => :at_least(needed, settled_parts(parts, fixed, holding))
-  }
-}
-
-fn settled_parts(parts: [Rule<Size>], fixed: Set<Size>, holding: Set<Size>) -> List<Rule<Size>> {
-  claim result.size == parts.size
-  claim is_within(mentions_in(result), mentions_in(parts))
-  claim every case: List<Size> {
-    every changed: List<Size> {
-      if is_settled(changed, case, mentions_in(parts), fixed, holding) {
-        every at, part in parts { is_met_in(result[at], case) == is_met_in(part, changed) }
-      }
-    }
-  }
-
-  parts.map(part => settled(part, fixed, holding))
-}
-
-// As far as `numbers` go, `changed` is `case` with the fixed conditions settled.
-pub spec fn is_settled(
-  changed: [Size],
-  case: [Size],
-  numbers: [Size],
-  fixed: Set<Size>,
-  holding: Set<Size>,
-) -> Bool {
-  every number in numbers {
-    changed.has(number) == if fixed.has(number) { holding.has(number) } else { case.has(number) }
-  }
-}
-
 // Puts each group's short parts first.
 pub fn in_reading_order(rule: Rule<Size>) -> Rule<Size> {
   claim every prices: List<u32> { cost_at(result, prices) == cost_at(rule, prices) }

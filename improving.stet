@@ -10,8 +10,9 @@ import ./facts { Fact, all_conditions, are_refused, bear_on, index_of, is_possib
 import ./lines {
   Line, appears_in, are_below, are_drawn_from, asks_for_all, is_below, mention_count, only_adds_to,
 }
+import ./pruning { is_rule_for }
 import ./rules { Rule, is_met_in, mentions }
-import ./shortening { is_rule_for }
+import ./shortening
 import ./tables { SameText, is_in_text_order, is_shared, is_used, some_line_holds }
 import ./tidying { tidied }
 
@@ -73,9 +74,7 @@ fn best_rule<C: Key + Copy + Owned + Shown>(
   live = shortening.live_lines(lines, index)
   needed = shortening.needed_lines(live, index, prices, Budget.for_table(live))
 
-  alive = shortening.without_dead_conditions(plain, live)
-  proof dead_conditions_change_nothing(alive, plain, live, lines, index)
-  pruned = tidied(shortening.without_idle_columns(alive, needed, index), index)
+  pruned = pruning.pruned(plain, lines, live, needed, index)
   proof still_sparing(mentions(pruned), mentions(plain), lines)
 
   // If no line was shortened or dropped, factoring them again would only give the plain rule.

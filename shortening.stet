@@ -1,15 +1,11 @@
-// Uses facts to drop lines, and conditions from lines and from a rule.
-
-part proofs/shortening
+// Uses facts to drop lines, and conditions from lines.
 
 import ./budgets { Budget }
-import ./building { is_settled, is_within, settled }
 import ./catalog { Catalog }
 import ./covering { ask, is_covered_by_one }
 import ./fact_index { FactIndex }
 import ./kernels
 import ./lines { Line, appears_in, are_below, are_drawn_from, is_below }
-import ./rules { Rule, is_met_in, mentions }
 import ./tables { is_shared, some_line_holds }
 import ./widening { widened }
 
@@ -19,13 +15,6 @@ pub spec fn agree(first: [Line], second: [Line], index: FactIndex) -> Bool {
     if index.allows(case) {
       some_line_holds(first, case) == some_line_holds(second, case)
     }
-  }
-}
-
-// The rule accepts the same possible cases as the lines.
-pub spec fn is_rule_for(rule: Rule<Size>, lines: [Line], index: FactIndex) -> Bool {
-  every case: List<Size> {
-    if index.allows(case) { is_met_in(rule, case) == some_line_holds(lines, case) }
   }
 }
 
@@ -129,49 +118,4 @@ pub spec fn still_share(lines: [Line], live: [Line]) -> Bool {
       is_shared(number, lines)
     }
   }
-}
-
-// Puts "never" in the place of each condition that no live line has.
-pub fn without_dead_conditions(rule: Rule<Size>, live: [Line]) -> Rule<Size> {
-  claim is_within(mentions(result), mentions(rule))
-  claim every case: List<Size> {
-    is_met_in(result, case) == is_met_in(rule, case.filter(number => appears_in(number, live)))
-  }
-
-  dead = Set.of(rule.conditions()).difference(Set.of(live.flatten()))
-  nothing = Set<Size>()
-  prove every case: List<Size> {
-    is_settled(case.filter(number => appears_in(number, live)), case, mentions(rule), dead, nothing)
-  }
-
-  settled(rule, dead, nothing)
-}
-
-// A column that no needed line names never changes the answer, so its first value is taken to hold.
-pub fn without_idle_columns(rule: Rule<Size>, needed: [Line], index: FactIndex) -> Rule<Size> {
-  proved require is_below(mentions(rule), index.count()), are_below(needed, index.count())
-  proved require is_rule_for(rule, needed, index)
-  claim is_within(mentions(result), mentions(rule))
-  claim is_rule_for(result, needed, index)
-
-  named = Set.of(needed.flatten())
-  idle = index.columns.filter(values => not values.any(value => named.has(value)))
-  (idle_values, firsts) = values_and_firsts(idle)
-  without = settled(rule, idle_values, firsts)
-
-  proof only_idle_columns_are_fixed(idle, needed, index, idle_values, firsts)
-  prove every case: List<Size> {
-    if index.allows(case) { is_met_in(without, case) == some_line_holds(needed, case) }
-  } by {
-    settled_case_exists(case, mentions(rule), needed, index, idle_values, firsts)
-  }
-
-  without
-}
-
-fn values_and_firsts(columns: [Line]) -> (Set<Size>, Set<Size>) {
-  proved require every values in columns { values.size > 0 }
-  claim are_values_and_firsts(result.0, result.1, columns)
-
-  (Set.of(columns.flatten()), Set.of(columns.map(values => values[0])))
 }

@@ -96,23 +96,6 @@ proof fn texts_differ<C: Key + Shown>(lines: [List<C>], conditions: [C]) {
   claim not tables.has_same_text(lines)
 }
 
-// A live line that holds still does once the conditions that no live line has are false.
-proof fn dead_conditions_change_nothing(
-  alive: Rule<Size>,
-  plain: Rule<Size>,
-  live: [Line],
-  lines: [Line],
-  index: FactIndex,
-) {
-  require is_factoring_of(plain, lines), shortening.agree(live, lines, index)
-  require every line in live { lines.has(line) }
-  require every case: List<Size> {
-    is_met_in(alive, case) == is_met_in(plain, case.filter(number => appears_in(number, live)))
-  }
-
-  claim is_rule_for(alive, lines, index)
-}
-
 proof fn sparing_of_given_lines(
   named: [Size],
   shortened: [Line],

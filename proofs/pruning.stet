@@ -1,6 +1,25 @@
-// Why a column that the lines don't name can be given its first value.
+// Why a dead condition can be made false, and a column that the lines don't name can be given its
+// first value.
 
-part of shortening
+part of pruning
+
+// A live line that holds still does once the conditions that no live line has are false.
+proof fn dead_conditions_change_nothing(
+  alive: Rule<Size>,
+  plain: Rule<Size>,
+  live: [Line],
+  lines: [Line],
+  index: FactIndex,
+) {
+  require every case: List<Size> { is_met_in(plain, case) == some_line_holds(lines, case) }
+  require agree(live, lines, index)
+  require every line in live { lines.has(line) }
+  require every case: List<Size> {
+    is_met_in(alive, case) == is_met_in(plain, case.filter(number => appears_in(number, live)))
+  }
+
+  claim is_rule_for(alive, lines, index)
+}
 
 // Giving some columns their first values leaves a case possible, and leaves alone the answer of
 // lines that don't name those columns.
