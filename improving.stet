@@ -4,6 +4,7 @@ part proofs/improving
 
 import ./budgets { Budget }
 import ./building { are_labels, is_same_case, is_within, labeled }
+import ./effort { effort_of }
 import ./fact_index { FactIndex }
 import ./factoring { factor }
 import ./facts { Fact, all_conditions, are_refused, bear_on, index_of, is_possible }
@@ -144,11 +145,8 @@ fn factored<C: Key + Copy + Owned + Shown>(
 fn is_easier<C: Key + Copy + Owned>(rule: Rule<C>, other: Rule<C>, costs: Map<C, u32>) -> Bool {
   claim result == reads_easier(rule, other, condition => cost_in(costs, condition))
 
-  effort(rule, costs) < effort(other, costs)
-}
-
-fn effort<C: Key + Copy + Owned>(rule: Rule<C>, costs: Map<C, u32>) -> (Int, Size) {
-  (rule.cost(condition => cost_in(costs, condition)), rule.conditions().size)
+  effort_of(rule, condition => cost_in(costs, condition))
+    < effort_of(other, condition => cost_in(costs, condition))
 }
 
 // The claims above are written in terms of these definitions.
@@ -168,6 +166,7 @@ pub spec fn is_sparing<C: Equal>(named: [C], lines: [List<C>]) -> Bool {
 }
 
 // `rule` is cheaper than `other`, or costs the same and names fewer conditions, counting repeats.
+// This doesn't use `Effort`, or a slip there would change the claims along with the code.
 pub spec fn reads_easier<C: Copy + Owned>(
   rule: Rule<C>,
   other: Rule<C>,

@@ -4,6 +4,7 @@
 import ./building { cost_at, price_at }
 import ./division { Division }
 import ./divisors { Divisor, divide_by, size_of }
+import ./effort { Effort, effort_at }
 import ./groups
 import ./kernels
 import ./lines {
@@ -211,22 +212,19 @@ fn Parts.add(edit self, take rule: Rule<Size>) -> Size {
     @values(case) == (old self).values(case) + [is_met_in(rule, case)]
   }
 
-  conditions = rule.conditions()
-  cost = conditions.sum(number => Int(@prices[number]))
-  @costs.push(cost)
-  @weights.push(search.weight(cost, conditions.size))
+  effort = effort_at(rule, @prices)
+  @costs.push(effort.cost)
+  @weights.push(effort.weight())
   @rules.push(Frozen.of(rule))
   @rules.size - 1
 }
 
-// Lower is easier to read. Cost comes first, then the number of conditions, and then whether the
-// rule breaks up `group`.
-fn Parts.rank(self, rule: Rule<Size>, group: Rule<Size>) -> (Int, Size, Bool) {
+// Lower is better. Of two rules that are as easy to read, one that has `group` whole comes first.
+fn Parts.rank(self, rule: Rule<Size>, group: Rule<Size>) -> (Effort, Bool) {
   proved require is_priced(rule, @prices)
-  claim result.0 == cost_at(rule, @prices)
+  claim result.0.cost == cost_at(rule, @prices)
 
-  conditions = rule.conditions()
-  (conditions.sum(number => Int(@prices[number])), conditions.size, not contains(rule, group))
+  (effort_at(rule, @prices), not contains(rule, group))
 }
 
 fn contains(rule: Rule<Size>, wanted: Rule<Size>) -> Bool {

@@ -12,11 +12,8 @@ import ./weighing { plus, times }
 // Scoring a group takes a division, so each round only scores the most promising.
 const groups_per_round = 8
 
-// What the search tries to lower. Cost comes first and the number of conditions settles ties, so
-// that conditions which cost nothing are still pulled out.
-pub fn weight(cost: Int, condition_count: Size) -> i128 { (i128(cost) << 32) + condition_count }
-
-// `lines` are in order of size, and none absorbs another. `weights` has the weight of each part.
+// `lines` are in order of size, and none absorbs another. `weights` has each part's
+// `Effort.weight`, and the search tries to lower their total.
 pub fn next_divisors(lines: [Line], weights: [i128]) -> List<Divisor> {
   proved require are_below(lines, weights.size)
   claim every divisor in result { divisor.is_below(weights.size) }

@@ -1,5 +1,6 @@
 import random
 
+import ./effort { Effort }
 import ./lines { mention_count, without_absorbed }
 
 fn drawn_lines(seed: u64) -> List<Line> {
@@ -12,7 +13,8 @@ fn drawn_lines(seed: u64) -> List<Line> {
 // nesting.stet skips any other, which would cost it a factor unnoticed.
 test "every divisor that's proposed is smaller than the lines" (seed: u64, costs: [u32; 8]) {
   lines = drawn_lines(seed)
-  for divisor in next_divisors(lines, costs.map(cost => weight(cost, 1))) {
+  weights = costs.map(cost => Effort { cost, condition_count: 1 }.weight())
+  for divisor in next_divisors(lines, weights) {
     expect divisor.size_to_nest() < mention_count(lines)
   }
 }
