@@ -2,18 +2,15 @@
 
 part proofs/improving
 
-import ./budgets { Budget }
 import ./building { are_labels, is_same_case, is_within, labeled }
-import ./effort { effort_of }
+import ./effort { effort_at, effort_of }
 import ./fact_index { FactIndex }
 import ./factoring { factor }
 import ./facts { Fact, all_conditions, are_refused, bear_on, index_of, is_possible }
-import ./lines {
-  Line, appears_in, are_below, are_drawn_from, asks_for_all, is_below, mention_count, only_adds_to,
-}
+import ./lines { Line, appears_in, are_below, are_drawn_from, asks_for_all, is_below, only_adds_to }
 import ./pruning { is_rule_for }
 import ./rules { Rule, is_met_in, mentions }
-import ./shortening
+import ./shortening { Shortened }
 import ./tables { SameText, is_in_text_order, is_shared, is_used, some_line_holds }
 import ./tidying { tidied }
 
@@ -42,7 +39,8 @@ pub fn improved<C: Key + Copy + Owned + Shown>(
   proof numbered_lines_stand_for(numbered_lines, lines, conditions)
   proof factoring_carries_over(numbered_plain, plain, numbered_lines, lines, conditions)
 
-  best = best_rule(numbered_plain, numbered_lines, index_of(facts, conditions), conditions, costs)
+  prices = conditions.map(condition => cost_in(costs, condition))
+  best = best_rule(numbered_plain, numbered_lines, index_of(facts, conditions), conditions, prices)
   rule = labeled(best, conditions)
   proof sparing_carries_over(mentions(best), mentions(rule), numbered_lines, lines, conditions)
   prove every case: List<C> {
@@ -59,43 +57,77 @@ pub fn improved<C: Key + Copy + Owned + Shown>(
 // only removes conditions, so if the plain rule has any that the facts rule out, this one is
 // easier.
 //
-// The numbers are positions in `conditions`.
+// The numbers are positions in `conditions` and in `prices`.
 fn best_rule<C: Key + Copy + Owned + Shown>(
   plain: Rule<Size>,
   lines: [Line],
   index: FactIndex,
   conditions: [C],
-  costs: Map<C, u32>,
+  prices: [u32],
 ) -> Rule<Size> fails SameText {
   proved require is_in_text_order(conditions), index.count() == conditions.size
-  proved require are_below(lines, conditions.size), is_factoring_of(plain, lines)
+  proved require are_below(lines, conditions.size), prices.size == conditions.size
+  proved require is_factoring_of(plain, lines)
   claim succeeds and is_rule_for(result, lines, index) and is_sparing(mentions(result), lines)
 
-  prices = conditions.map(condition => cost_in(costs, condition))
-  live = shortening.live_lines(lines, index)
-  needed = shortening.needed_lines(live, index, prices, Budget.for_table(live))
-
-  pruned = pruning.pruned(plain, lines, live, needed, index)
+  shortened = Shortened.new(lines, index, prices)
+  pruned = pruning.pruned(plain, shortened)
   proof still_sparing(mentions(pruned), mentions(plain), lines)
+  fresh = factored_afresh(plain, shortened, conditions, prices)
 
-  // If no line was shortened or dropped, factoring them again would only give the plain rule.
-  nested = if mention_count(needed) == mention_count(lines) {
+  best = if effort_at(fresh, prices) < effort_at(pruned, prices) { fresh } else { pruned }
+  ordered = building.in_reading_order(best)
+  proof building.same_cost_is_within(ordered, best, conditions.size)
+  ordered
+}
+
+// The tidied rule for the shortened lines. `plain` is the rule for the given ones.
+fn factored_afresh<C: Key + Copy + Owned + Shown>(
+  plain: Rule<Size>,
+  shortened: Shortened,
+  conditions: [C],
+  prices: [u32],
+) -> Rule<Size> fails SameText {
+  proved require is_in_text_order(conditions), shortened.index.count() == conditions.size
+  proved require prices.size == conditions.size, is_factoring_of(plain, shortened.given)
+  claim succeeds and is_rule_for(result, shortened.given, shortened.index)
+  claim succeeds and is_sparing(mentions(result), shortened.given)
+
+  Shortened { index, given, live, needed } = shortened
+
+  // Factoring the same lines again would only give the plain rule.
+  nested = if shortened.is_unchanged() {
     plain
   } else {
-    shortened = shortening.with_shared_steps(needed, live)
-    again = factored(shortened, conditions, costs)
-    proof sparing_of_given_lines(mentions(again), shortened, needed, live, lines)
+    lines = shortening.with_shared_steps(needed, live)
+    again = factored(lines, conditions, prices)
+    proof sparing_of_given_lines(mentions(again), lines, needed, live, given)
     again
   }
 
   fresh = tidied(nested, index)
-  proof still_sparing(mentions(fresh), mentions(nested), lines)
+  proof still_sparing(mentions(fresh), mentions(nested), given)
+  fresh
+}
 
-  is_fresh_easier = is_easier(labeled(fresh, conditions), labeled(pruned, conditions), costs)
-  best = if is_fresh_easier { fresh } else { pruned }
-  ordered = building.in_reading_order(best)
-  proof building.same_cost_is_within(ordered, best, conditions.size)
-  ordered
+// The lines are factored under their own conditions, so that ties still go by text.
+fn factored<C: Key + Copy + Owned + Shown>(
+  lines: [Line],
+  conditions: [C],
+  prices: [u32],
+) -> Rule<Size> fails SameText {
+  proved require is_in_text_order(conditions), are_below(lines, conditions.size)
+  proved require prices.size == conditions.size
+  claim succeeds and is_factoring_of(result, lines)
+
+  given = lines.map(line => line.map(number => conditions[number]))
+  prove every at, line in lines { stands_for(line, given[at], conditions) }
+  prove stand_for(lines, given, conditions)
+  proof texts_differ(given, conditions)
+  rule = factor_at(given, costs_of(conditions, prices))
+  numbers = building.numbered(rule, tables.positions_of(conditions), conditions)
+  proof factoring_carries_over(numbers, rule, lines, given, conditions)
+  numbers
 }
 
 pub fn costs_of<C: Key + Copy + Owned>(conditions: [C], prices: [u32]) -> Map<C, u32> {
@@ -122,25 +154,6 @@ pub fn factor_at<C: Key + Copy + Owned + Shown>(lines: [List<C>], costs: Map<C, 
 
 // `costs` has the lines' conditions. One that only a fact names is never read, so it costs nothing.
 pub fn cost_in<C: Key>(costs: Map<C, u32>, condition: C) -> u32 { costs.get(condition) else 0 }
-
-// The lines are factored under their own conditions, so that ties still go by text.
-fn factored<C: Key + Copy + Owned + Shown>(
-  lines: [Line],
-  conditions: [C],
-  costs: Map<C, u32>,
-) -> Rule<Size> fails SameText {
-  proved require is_in_text_order(conditions), are_below(lines, conditions.size)
-  claim succeeds and is_factoring_of(result, lines)
-
-  given = lines.map(line => line.map(number => conditions[number]))
-  prove every at, line in lines { stands_for(line, given[at], conditions) }
-  prove stand_for(lines, given, conditions)
-  proof texts_differ(given, conditions)
-  rule = factor_at(given, costs)
-  numbers = building.numbered(rule, tables.positions_of(conditions), conditions)
-  proof factoring_carries_over(numbers, rule, lines, given, conditions)
-  numbers
-}
 
 fn is_easier<C: Key + Copy + Owned>(rule: Rule<C>, other: Rule<C>, costs: Map<C, u32>) -> Bool {
   claim result == reads_easier(rule, other, condition => cost_in(costs, condition))

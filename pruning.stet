@@ -7,7 +7,7 @@ import ./building { constant, is_within }
 import ./fact_index { FactIndex }
 import ./lines { Line, appears_in, are_below, is_below }
 import ./rules { Rule, is_met_in, mentions, mentions_in }
-import ./shortening { agree }
+import ./shortening { Shortened, agree }
 import ./tables { some_line_holds }
 import ./tidying { tidied }
 
@@ -18,23 +18,19 @@ pub spec fn is_rule_for(rule: Rule<Size>, lines: [Line], index: FactIndex) -> Bo
   }
 }
 
-// `plain` is a rule for `lines`. `live` and `needed` are what shortening.stet makes of those.
-pub fn pruned(
-  plain: Rule<Size>,
-  lines: [Line],
-  live: [Line],
-  needed: [Line],
-  index: FactIndex,
-) -> Rule<Size> {
-  proved require is_below(mentions(plain), index.count()), are_below(needed, index.count())
-  proved require every case: List<Size> { is_met_in(plain, case) == some_line_holds(lines, case) }
-  proved require every line in live { lines.has(line) }
-  proved require agree(live, lines, index), agree(needed, live, index)
-  claim is_within(mentions(result), mentions(plain))
-  claim is_rule_for(result, lines, index)
+// `plain` is a rule for the lines that were shortened.
+pub fn pruned(plain: Rule<Size>, shortened: Shortened) -> Rule<Size> {
+  proved require is_below(mentions(plain), shortened.index.count())
+  proved require every case: List<Size> {
+    is_met_in(plain, case) == some_line_holds(shortened.given, case)
+  }
 
+  claim is_within(mentions(result), mentions(plain))
+  claim is_rule_for(result, shortened.given, shortened.index)
+
+  Shortened { index, given, live, needed } = shortened
   alive = without_dead_conditions(plain, live)
-  proof dead_conditions_change_nothing(alive, plain, live, lines, index)
+  proof dead_conditions_change_nothing(alive, plain, live, given, index)
   tidied(without_idle_columns(alive, needed, index), index)
 }
 

@@ -5,9 +5,34 @@ import ./catalog { Catalog }
 import ./covering { ask, is_covered_by_one }
 import ./fact_index { FactIndex }
 import ./kernels
-import ./lines { Line, appears_in, are_below, are_drawn_from, is_below }
+import ./lines { Line, appears_in, are_below, are_drawn_from, is_below, mention_count }
 import ./tables { is_shared, some_line_holds }
 import ./widening { widened }
+
+// Some lines, and what the facts leave of them.
+pub type Shortened {
+  pub readonly index: read FactIndex,
+  pub readonly given: [Line],
+  // The given lines that aren't dead.
+  pub readonly live: List<Line>,
+  // As few and as short lines as the search could make of the live ones.
+  pub readonly needed: List<Line>,
+}
+  claim are_below(@given, @index.count())
+  claim (every line in @live { @given.has(line) }) and agree(@live, @given, @index)
+  claim are_drawn_from(@needed, @live) and agree(@needed, @live, @index)
+
+pub fn Shortened.new(given: [Line], index: FactIndex, prices: [u32]) -> Shortened {
+  proved require are_below(given, index.count()), prices.size == index.count()
+  claim result.given == given and identical(result.index, index)
+
+  live = live_lines(given, index)
+  needed = needed_lines(live, index, prices, Budget.for_table(live))
+  Shortened { index, given, live, needed }
+}
+
+// Whether no line was shortened or dropped. Shortening never adds a condition, so counting will do.
+pub fn Shortened.is_unchanged(self) -> Bool { mention_count(@needed) == mention_count(@given) }
 
 // The two lists of lines accept the same possible cases.
 pub spec fn agree(first: [Line], second: [Line], index: FactIndex) -> Bool {
@@ -19,7 +44,7 @@ pub spec fn agree(first: [Line], second: [Line], index: FactIndex) -> Bool {
 }
 
 // Drops the dead lines. Of those that accept the very same cases, it keeps the first.
-pub fn live_lines(lines: [Line], index: FactIndex) -> List<Line> {
+fn live_lines(lines: [Line], index: FactIndex) -> List<Line> {
   proved require are_below(lines, index.count())
   claim every line in result { lines.has(line) }
   claim agree(result, lines, index)
@@ -37,7 +62,7 @@ pub fn live_lines(lines: [Line], index: FactIndex) -> List<Line> {
 
 // Returns fewer and shorter lines that accept the same possible cases as the live ones. `budget`
 // only applies if some line leaves a column open.
-pub fn needed_lines(live: [Line], index: FactIndex, prices: [u32], budget: Budget) -> List<Line> {
+fn needed_lines(live: [Line], index: FactIndex, prices: [u32], budget: Budget) -> List<Line> {
   proved require are_below(live, index.count()), prices.size == index.count()
   claim are_drawn_from(result, live)
   claim agree(result, live, index)
