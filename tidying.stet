@@ -75,47 +75,7 @@ fn tidy_and(parts: [Rule<Size>], index: FactIndex) -> Rule<Size> {
   joined = building.all_of(parts)
   :all_of(factors) = joined else return joined
   if index.has_clash(own_conditions(factors)) { return constant(false) }
-  building.all_of(strongest_of(factors, index))
-}
-
-// Drops each factor that another implies.
-fn strongest_of(factors: [Rule<Size>], index: FactIndex) -> List<Rule<Size>> {
-  proved require is_below(mentions_in(factors), index.count())
-  claim is_within(mentions_in(result), mentions_in(factors))
-  claim every case: List<Size> {
-    if index.allows(case) {
-      (every factor in result { is_met_in(factor, case) })
-        == every factor in factors { is_met_in(factor, case) }
-    }
-  }
-
-  var strongest = List<Rule<Size>>()
-  for at, factor in factors {
-    invariant every each in strongest { factors.has(each) }
-    invariant is_within(mentions_in(strongest), mentions_in(factors[..at]))
-    invariant every case: List<Size> {
-      if index.allows(case) {
-        (every each in strongest { is_met_in(each, case) })
-          == every each in factors[..at] { is_met_in(each, case) }
-      }
-    }
-
-    if strongest.any(other => implies(other, factor, index)) { continue }
-    spec before = strongest
-    strongest.retain(other => not implies(factor, other, index))
-    prove strongest == before.filter(other => not implies(factor, other, index))
-    prove every number: Size {
-      building.times_named(number, strongest) <= building.times_named(number, before)
-    }
-
-    proof building.counts_add_up(before)
-    proof building.counts_add_up(strongest)
-    prove is_within(mentions_in(strongest), mentions_in(before))
-    prove every other in before { strongest.has(other) or implies(factor, other, index) }
-    strongest.push(factor)
-  }
-
-  strongest
+  building.all_of(without_needless(factors, :by_and, index))
 }
 
 fn tidy_or(parts: [Rule<Size>], index: FactIndex) -> Rule<Size> {
@@ -137,7 +97,7 @@ fn tidy_or(parts: [Rule<Size>], index: FactIndex) -> Rule<Size> {
   unrelated = sides.filter(side => not may_be_related(side, repeated, index))
   proof building.parts_split(sides, side => may_be_related(side, repeated, index))
   prove every side in sides { related.has(side) or unrelated.has(side) }
-  kept = weakest_of(related, index) + unrelated
+  kept = without_needless(related, :by_or, index) + unrelated
   prove every case: List<Size> {
     if index.allows(case) {
       (any side in kept { is_met_in(side, case) }) == any side in sides { is_met_in(side, case) }
@@ -157,43 +117,65 @@ fn may_be_related(side: Rule<Size>, repeated: Set<List<Size>>, index: FactIndex)
     or factor_names(side).any(names => repeated.has(names))
 }
 
-// Drops each side that implies another.
-fn weakest_of(sides: [Rule<Size>], index: FactIndex) -> List<Rule<Size>> {
-  proved require is_below(mentions_in(sides), index.count())
-  claim is_within(mentions_in(result), mentions_in(sides))
+// What joins a group's parts.
+type Joint = by_and | by_or
+
+// One part settles an "and" by failing, and an "or" by holding.
+spec fn settles(part: Rule<Size>, joint: Joint, case: [Size]) -> Bool {
+  is_met_in(part, case) == (joint == :by_or)
+}
+
+// Drops each part that another makes needless. Of two that are the same, it keeps the first.
+fn without_needless(parts: [Rule<Size>], joint: Joint, index: FactIndex) -> List<Rule<Size>> {
+  proved require is_below(mentions_in(parts), index.count())
+  claim is_within(mentions_in(result), mentions_in(parts))
   claim every case: List<Size> {
     if index.allows(case) {
-      (any side in result { is_met_in(side, case) }) == any side in sides { is_met_in(side, case) }
+      (any part in result { settles(part, joint, case) })
+        == any part in parts { settles(part, joint, case) }
     }
   }
 
-  var weakest = List<Rule<Size>>()
-  for at, side in sides {
-    invariant every each in weakest { sides.has(each) }
-    invariant is_within(mentions_in(weakest), mentions_in(sides[..at]))
+  var kept = List<Rule<Size>>()
+  for at, part in parts {
+    invariant every each in kept { parts.has(each) }
+    invariant is_within(mentions_in(kept), mentions_in(parts[..at]))
     invariant every case: List<Size> {
       if index.allows(case) {
-        (any each in weakest { is_met_in(each, case) })
-          == any each in sides[..at] { is_met_in(each, case) }
+        (any each in kept { settles(each, joint, case) })
+          == any each in parts[..at] { settles(each, joint, case) }
       }
     }
 
-    if weakest.any(other => implies(side, other, index)) { continue }
-    spec before = weakest
-    weakest.retain(other => not implies(other, side, index))
-    prove weakest == before.filter(other => not implies(other, side, index))
+    if kept.any(other => makes_needless(other, part, joint, index)) { continue }
+    spec before = kept
+    kept.retain(other => not makes_needless(part, other, joint, index))
+    prove kept == before.filter(other => not makes_needless(part, other, joint, index))
     prove every number: Size {
-      building.times_named(number, weakest) <= building.times_named(number, before)
+      building.times_named(number, kept) <= building.times_named(number, before)
     }
 
     proof building.counts_add_up(before)
-    proof building.counts_add_up(weakest)
-    prove is_within(mentions_in(weakest), mentions_in(before))
-    prove every other in before { weakest.has(other) or implies(other, side, index) }
-    weakest.push(side)
+    proof building.counts_add_up(kept)
+    prove is_within(mentions_in(kept), mentions_in(before))
+    prove every other in before { kept.has(other) or makes_needless(part, other, joint, index) }
+    kept.push(part)
   }
 
-  weakest
+  kept
+}
+
+// An "and" only needs the stronger of two parts, and an "or" the weaker.
+fn makes_needless(part: Rule<Size>, other: Rule<Size>, joint: Joint, index: FactIndex) -> Bool {
+  proved require is_below(mentions(part), index.count()), is_below(mentions(other), index.count())
+  claim every case: List<Size> {
+    if result and index.allows(case) and settles(other, joint, case) { settles(part, joint, case) }
+  }
+
+  match joint {
+    :by_and => implies(part, other, index)
+    :by_or => implies(other, part, index)
+  }
 }
 
 // The parts that are single conditions.
