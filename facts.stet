@@ -5,6 +5,7 @@ part proofs/facts
 import ./building { are_labels, is_same_case }
 import ./fact_index { FactIndex, are_separate, keeps_column, keeps_scale }
 import ./lines { Line, asks_for_all, is_ascending }
+import ./repeats { repeats_in }
 import ./tables { SameText, are_numbered, is_numbered, is_used }
 
 // Exactly one of a column's values holds. A scale's steps go from lowest to highest, and each
@@ -41,29 +42,6 @@ pub fn check_facts<C: Key + Copy + Owned + Shown>(facts: [Fact<C>], lines: [List
   if conditions.first_where(condition => repeated.has(condition)) is some(first) {
     fail ListedTwice { text: "{first}" }
   }
-}
-
-pub fn repeats_in<C: Key + Copy + Owned>(conditions: [C]) -> Set<C> {
-  claim every condition: C {
-    result.has(condition) == (conditions.count(each => each == condition) > 1)
-  }
-
-  claim every condition in result { conditions.has(condition) }
-
-  var seen = Set<C>(), repeated = Set<C>()
-  for at, condition in conditions {
-    invariant every other: C {
-      seen.has(other) == (conditions[..at].count(each => each == other) > 0)
-    }
-
-    invariant every other: C {
-      repeated.has(other) == (conditions[..at].count(each => each == other) > 1)
-    }
-
-    if not seen.add(condition) { repeated.add(condition) }
-  }
-
-  repeated
 }
 
 // Whether some fact names a condition in the lines.

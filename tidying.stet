@@ -3,10 +3,9 @@
 
 import ./building { constant, is_within }
 import ./fact_index { FactIndex }
-import ./facts { repeats_in }
+import ./implication { implies, split_by_relation }
 import ./lines { is_below }
 import ./rules { Rule, is_met_in, mentions, mentions_in }
-import ./sameness { has_same, is_same, names_in }
 
 // The rule may have "always" and "never" among its parts, and the result doesn't.
 pub fn tidied(rule: Rule<Size>, index: FactIndex) -> Rule<Size> {
@@ -90,13 +89,7 @@ fn tidy_or(parts: [Rule<Size>], index: FactIndex) -> Rule<Size> {
   joined = building.any_of(parts)
   :any_of(sides) = joined else return joined
   if index.has_whole_column(own_conditions(sides)) { return constant(true) }
-
-  // An "or" can have very many sides, and few that are worth comparing.
-  repeated = repeats_in(sides.flat_map(factor_names))
-  related = sides.filter(side => may_be_related(side, repeated, index))
-  unrelated = sides.filter(side => not may_be_related(side, repeated, index))
-  proof building.parts_split(sides, side => may_be_related(side, repeated, index))
-  prove every side in sides { related.has(side) or unrelated.has(side) }
+  (related, unrelated) = split_by_relation(sides, index)
   kept = without_needless(related, :by_or, index) + unrelated
   prove every case: List<Size> {
     if index.allows(case) {
@@ -105,16 +98,6 @@ fn tidy_or(parts: [Rule<Size>], index: FactIndex) -> Rule<Size> {
   }
 
   building.any_of(kept)
-}
-
-fn factor_names(side: Rule<Size>) -> List<List<Size>> {
-  if side is :all_of(factors) { factors.map(names_in) } else { [names_in(side)] }
-}
-
-// One side of an "or" can only imply another if both are steps, or if they share a factor.
-fn may_be_related(side: Rule<Size>, repeated: Set<List<Size>>, index: FactIndex) -> Bool {
-  (side is :condition(number) and index.is_step(number))
-    or factor_names(side).any(names => repeated.has(names))
 }
 
 // What joins a group's parts.
@@ -186,25 +169,4 @@ fn own_conditions(parts: [Rule<Size>]) -> List<Size> {
   }
 
   parts.filter_map(part => if part is :condition(number) { number } else { none })
-}
-
-// Whether `first` is `second`, a higher step of its scale, an "and" that adds to it, or an "or"
-// that it adds to. Both have been tidied.
-fn implies(first: Rule<Size>, second: Rule<Size>, index: FactIndex) -> Bool {
-  proved require is_below(mentions(first), index.count()), is_below(mentions(second), index.count())
-  claim every case: List<Size> {
-    if result and index.allows(case) and is_met_in(first, case) { is_met_in(second, case) }
-  }
-
-  if first is :condition(one) and second is :condition(other) {
-    index.implies(one, other)
-  } else if first is :all_of(factors) and second is :all_of(fewer) {
-    fewer.all(factor => has_same(factors, factor))
-  } else if first is :any_of(fewer) and second is :any_of(sides) {
-    fewer.all(side => has_same(sides, side))
-  } else {
-    is_same(first, second)
-      or (first is :all_of(factors) and has_same(factors, second))
-      or (second is :any_of(sides) and has_same(sides, first))
-  }
 }
