@@ -139,7 +139,7 @@ pub fn numbered<C: Key + Copy + Owned>(
 ) -> Rule<Size> {
   proved require are_positions(positions, conditions), asks_for_all(conditions, mentions(rule))
   claim are_labels(mentions(rule), mentions(result), conditions)
-  claim means_the_same(result, rule, conditions)
+  claim is_numbered_form(result, rule, conditions)
 
   match rule {
     :condition(condition) => :condition(positions[condition])
@@ -157,7 +157,7 @@ fn numbered_parts<C: Key + Copy + Owned>(
   proved require are_positions(positions, conditions), asks_for_all(conditions, mentions_in(parts))
   claim result.size == parts.size
   claim are_labels(mentions_in(parts), mentions_in(result), conditions)
-  claim every at, part in parts { means_the_same(result[at], part, conditions) }
+  claim every at, part in parts { is_numbered_form(result[at], part, conditions) }
 
   var done = List<Rule<Size>>()
   for part in parts { done.push(numbered(part, positions, conditions)) }
@@ -165,7 +165,8 @@ fn numbered_parts<C: Key + Copy + Owned>(
   done
 }
 
-pub spec fn means_the_same<C: Equal + Owned>(
+// `by_number` accepts the same cases as `rule`, once they're put in terms of numbers.
+pub spec fn is_numbered_form<C: Equal + Owned>(
   by_number: Rule<Size>,
   rule: Rule<C>,
   conditions: [C],

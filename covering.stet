@@ -1,5 +1,9 @@
 // Whether some lines accept every possible case of another, which is to say that they cover it.
 // A question can give up, and budgets.stet says when.
+//
+// A case is a list of the conditions that are true. `assumed` isn't one: it has a Bool for each
+// condition, and stands for all the cases that have at least those that it marks. The helpers from
+// lines.stet read it as their `truths`, which gives the answer when nothing else is true.
 
 import ./budgets { Budget, Question }
 import ./catalog { Catalog }
@@ -22,16 +26,16 @@ pub fn is_covered_by_one(line: Line, others: Catalog, index: FactIndex) -> Bool 
   claim if result { are_covered([line], others.lines, index) }
 
   implied = index.implied_by(line)
-  holding = index.marked(implied)
-  some_row_holds(others.lines, others.rows_led_by(none), holding)
-    or implied.any(number => some_row_holds(others.lines, others.rows_led_by(number), holding))
+  assumed = index.marked(implied)
+  some_row_holds(others.lines, others.rows_led_by(none), assumed)
+    or implied.any(number => some_row_holds(others.lines, others.rows_led_by(number), assumed))
 }
 
-fn some_row_holds(lines: [Line], rows: [Size], holding: [Bool]) -> Bool {
-  proved require is_below(rows, lines.size), are_below(lines, holding.size)
-  claim if result { any_holds(lines, holding) }
+fn some_row_holds(lines: [Line], rows: [Size], assumed: [Bool]) -> Bool {
+  proved require is_below(rows, lines.size), are_below(lines, assumed.size)
+  claim if result { any_holds(lines, assumed) }
 
-  rows.any(row => lines[row].all(number => holding[number]))
+  rows.any(row => lines[row].all(number => assumed[number]))
 }
 
 // Whether `others` cover `line` between them.
@@ -48,14 +52,14 @@ pub fn ask(
   if budget.is_spent() { return :gave_up }
 
   implied = index.implied_by(line)
-  var holding = index.marked(implied)
+  var assumed = index.marked(implied)
   var rows = others.rows_open_to(implied, index)
   budget.unspent -= rows.size
   if question == :quick { rows.reverse() }
 
   var helpers = List<Helper>()
   for row in rows {
-    helper = helper_at(row, others.lines, holding, index) else continue
+    helper = helper_at(row, others.lines, assumed, index) else continue
     if helper.missing == 0 { return :yes }
     helpers.push(helper)
   }
@@ -64,7 +68,7 @@ pub fn ask(
   if allowance <= 0 { return :gave_up }
 
   var looks_left = allowance
-  answer = try_columns(helpers, others.lines, edit holding, index, edit looks_left)
+  answer = try_columns(helpers, others.lines, edit assumed, index, edit looks_left)
   budget.unspent -= allowance - looks_left
   answer
 }
@@ -77,18 +81,18 @@ fn bit_for(column: Size) -> u64 { u64(1) << (column % 64) }
 
 // The hardest cases are those in which as little else holds as can be, so a line can only help if
 // all that it's missing are values of columns.
-fn helper_at(row: Size, lines: [Line], holding: [Bool], index: FactIndex) -> Helper? {
-  proved require row < lines.size, are_below(lines, index.count()), holding.size == index.count()
+fn helper_at(row: Size, lines: [Line], assumed: [Bool], index: FactIndex) -> Helper? {
+  proved require row < lines.size, are_below(lines, index.count()), assumed.size == index.count()
   claim if result is some(helper) {
-    helper.row == row and helper.missing == missing_from(lines[row], holding)
+    helper.row == row and helper.missing == missing_from(lines[row], assumed)
   }
 
   var missing: Size = 0, column_bits: u64 = 0
   for number in lines[row] {
-    missing += Int(not holding[number])
+    missing += Int(not assumed[number])
     if index.column_number(number) is some(column) {
       column_bits |= bit_for(column)
-    } else if not holding[number] {
+    } else if not assumed[number] {
       return none
     }
   }
@@ -96,24 +100,24 @@ fn helper_at(row: Size, lines: [Line], holding: [Bool], index: FactIndex) -> Hel
   Helper { row, missing, column_bits }
 }
 
-spec fn missing_from(line: [Size], holding: [Bool]) -> Int {
-  line.count(number => not is_true(number, holding))
+spec fn missing_from(line: [Size], assumed: [Bool]) -> Int {
+  line.count(number => not is_true(number, assumed))
 }
 
 // Each helper's row is among the lines, and its line is missing no more than it says.
-spec fn are_helpers(helpers: [Helper], lines: [Line], holding: [Bool]) -> Bool {
+spec fn are_helpers(helpers: [Helper], lines: [Line], assumed: [Bool]) -> Bool {
   every helper in helpers {
-    helper.row < lines.size and missing_from(lines[helper.row], holding) <= helper.missing
+    helper.row < lines.size and missing_from(lines[helper.row], assumed) <= helper.missing
   }
 }
 
 // The same, once `value` holds too.
-spec fn are_helpers_with(value: Size, helpers: [Helper], lines: [Line], holding: [Bool]) -> Bool {
+spec fn are_helpers_with(value: Size, helpers: [Helper], lines: [Line], assumed: [Bool]) -> Bool {
   every helper in helpers {
     helper.row < lines.size
       and lines[helper.row].has(value)
-      and not is_true(value, holding)
-      and missing_from(lines[helper.row], holding) <= helper.missing + 1
+      and not is_true(value, assumed)
+      and missing_from(lines[helper.row], assumed) <= helper.missing + 1
   }
 }
 
@@ -126,23 +130,23 @@ proof fn less_is_missing(line: [Size], value: Size, before: [Bool], after: [Bool
     <= missing_from(line, before)
 }
 
-// Whether the helpers accept every possible case that has the `holding` conditions.
+// Whether the helpers accept every possible case that has the `assumed` conditions.
 fn try_columns(
   helpers: [Helper],
   lines: [Line],
-  edit holding: List<Bool>,
+  edit assumed: List<Bool>,
   index: FactIndex,
   edit looks_left: i128,
 ) -> Answer {
-  proved require are_helpers(helpers, lines, holding),
+  proved require are_helpers(helpers, lines, assumed),
     are_below(lines, index.count()),
-    holding.size == index.count()
+    assumed.size == index.count()
   decreases max(looks_left, 0)
   claim terminates
   claim min(old looks_left, 0) <= looks_left <= old looks_left
-  claim holding == old holding
+  claim assumed == old assumed
   claim every case: List<Size> {
-    if result == :yes and index.allows(case) and has_marked(case, holding) {
+    if result == :yes and index.allows(case) and has_marked(case, assumed) {
       some_line_holds(lines, case)
     }
   }
@@ -151,39 +155,39 @@ fn try_columns(
   looks_left -= helpers.size
 
   nearest = helpers.min_by(helper => helper.missing) else return :no
-  first = lines[nearest.row].first_where(number => not holding[number]) else return :yes
+  first = lines[nearest.row].first_where(number => not assumed[number]) else return :yes
   values = index.column_of(first) else return :no
   column = index.column_number(first) else return :no
-  (by_value, indifferent) = split_by_value(helpers, lines, holding, column, index)
+  (by_value, indifferent) = split_by_value(helpers, lines, assumed, column, index)
 
   // A value that no line has is the hardest to cover, so it settles the question alone.
   if values.any(value => not by_value.has(value)) {
     // allow(deep-input): each level has fewer lines than the last, and pays for them, so the depth
     // is at most about the square root of the allowance. Where that has no limit, every line has
     // every column, so it's at most the square root of the table's size.
-    return try_columns(indifferent, lines, edit holding, index, edit looks_left)
+    return try_columns(indifferent, lines, edit assumed, index, edit looks_left)
   }
 
   for at, value in values {
     invariant every case: List<Size> {
       every tried in values[..at] {
-        if index.allows(case) and has_marked(case, holding) and case.has(tried) {
+        if index.allows(case) and has_marked(case, assumed) and case.has(tried) {
           some_line_holds(lines, case)
         }
       }
     }
 
-    was_holding = replace(edit holding[value], true)
+    was_assumed = replace(edit assumed[value], true)
     prove every line in lines {
-      missing_from(line, holding) + Int(line.has(value) and not was_holding)
-        <= missing_from(line, old holding)
+      missing_from(line, assumed) + Int(line.has(value) and not was_assumed)
+        <= missing_from(line, old assumed)
     } by {
-      less_is_missing(line, value, old holding, holding)
+      less_is_missing(line, value, old assumed, assumed)
     }
 
     answer =
-      try_columns(by_value[value] + copy indifferent, lines, edit holding, index, edit looks_left)
-    holding[value] = was_holding
+      try_columns(by_value[value] + copy indifferent, lines, edit assumed, index, edit looks_left)
+    assumed[value] = was_assumed
     if answer != :yes { return answer }
   }
 
@@ -201,23 +205,23 @@ spec fn has_marked(case: [Size], marks: [Bool]) -> Bool {
 fn split_by_value(
   helpers: [Helper],
   lines: [Line],
-  holding: [Bool],
+  assumed: [Bool],
   column: Size,
   index: FactIndex,
 ) -> (Map<Size, List<Helper>>, List<Helper>) {
-  proved require are_helpers(helpers, lines, holding), are_below(lines, index.count())
-  proved require holding.size == index.count(), every helper in helpers { helper.missing > 0 }
-  claim every value, own in result.0 { are_helpers_with(value, own, lines, holding) }
-  claim are_helpers(result.1, lines, holding)
+  proved require are_helpers(helpers, lines, assumed), are_below(lines, index.count())
+  proved require assumed.size == index.count(), every helper in helpers { helper.missing > 0 }
+  claim every value, own in result.0 { are_helpers_with(value, own, lines, assumed) }
+  claim are_helpers(result.1, lines, assumed)
 
   var by_value = Map<Size, List<Helper>>(), indifferent = List<Helper>()
   indifferent.reserve(helpers.size)
   for helper in helpers {
-    invariant every value, own in by_value { are_helpers_with(value, own, lines, holding) }
+    invariant every value, own in by_value { are_helpers_with(value, own, lines, assumed) }
 
     if (helper.column_bits & bit_for(column)) != 0
         and lines[helper.row].first_where(
-          number => index.column_number(number) == column and not holding[number]
+          number => index.column_number(number) == column and not assumed[number]
         ) is some(value) {
       by_value.get_or_insert(value, []).push(Helper { ..helper, missing: helper.missing - 1 })
     } else {

@@ -5,9 +5,9 @@ import ./lines { Line, all_hold, any_holds, are_below, is_below, joined }
 
 pub data Division { quotient: List<Line>, remainder: List<Line> }
 
-// Whether quotient × divisor + remainder holds in a case, given whether the divisor does.
-pub spec fn Division.holds(self, divisor_holds: Bool, case: [Bool]) -> Bool {
-  (any_holds(@quotient, case) and divisor_holds) or any_holds(@remainder, case)
+// Whether quotient × divisor + remainder holds, given whether the divisor does.
+pub spec fn Division.holds(self, divisor_holds: Bool, truths: [Bool]) -> Bool {
+  (any_holds(@quotient, truths) and divisor_holds) or any_holds(@remainder, truths)
 }
 
 pub spec fn Division.is_below(self, count: Int) -> Bool {
@@ -16,8 +16,8 @@ pub spec fn Division.is_below(self, count: Int) -> Bool {
 
 // Returns the largest quotient that has no part in common with the divisor.
 pub fn divide(lines: [Line], divisor: [Line]) -> Division {
-  claim every case: List<Bool> {
-    any_holds(lines, case) == result.holds(any_holds(divisor, case), case)
+  claim every truths: List<Bool> {
+    any_holds(lines, truths) == result.holds(any_holds(divisor, truths), truths)
   }
 
   claim every count: Int {
@@ -31,9 +31,9 @@ pub fn divide(lines: [Line], divisor: [Line]) -> Division {
   var quotient = Set<Line>(), remainder = List<Line>()
   for at, line in lines {
     // Nothing is accepted that the lines don't accept, and no line so far has been lost.
-    invariant every case: List<Bool> {
-      if any_holds(divisor, case) and any each in quotient { all_hold(each, case) } {
-        any_holds(lines, case)
+    invariant every truths: List<Bool> {
+      if any_holds(divisor, truths) and any each in quotient { all_hold(each, truths) } {
+        any_holds(lines, truths)
       }
     }
 
@@ -44,10 +44,10 @@ pub fn divide(lines: [Line], divisor: [Line]) -> Division {
     }
 
     invariant every each in remainder { lines.has(each) }
-    invariant every case: List<Bool> {
-      if any_holds(lines[..at], case) {
-        any_holds(remainder, case)
-          or (any_holds(divisor, case) and any each in quotient { all_hold(each, case) })
+    invariant every truths: List<Bool> {
+      if any_holds(lines[..at], truths) {
+        any_holds(remainder, truths)
+          or (any_holds(divisor, truths) and any each in quotient { all_hold(each, truths) })
       }
     }
 
@@ -62,8 +62,8 @@ pub fn divide(lines: [Line], divisor: [Line]) -> Division {
 
 // Returns the line's parts that are among `parts`, and then its others.
 fn split(line: Line, parts: Set<Size>) -> (Line, Line) {
-  claim every case: List<Bool> {
-    all_hold(line, case) == (all_hold(result.0, case) and all_hold(result.1, case))
+  claim every truths: List<Bool> {
+    all_hold(line, truths) == (all_hold(result.0, truths) and all_hold(result.1, truths))
   }
 
   (line.filter(part => parts.has(part)), line.filter(part => not parts.has(part)))
@@ -71,9 +71,9 @@ fn split(line: Line, parts: Set<Size>) -> (Line, Line) {
 
 // Whether every line of `factor` × `divisor` is among the known ones.
 fn has_products(known: Set<Line>, factor: Line, divisor: [Line]) -> Bool {
-  claim every case: List<Bool> {
-    if result and all_hold(factor, case) and any_holds(divisor, case) {
-      any line in known { all_hold(line, case) }
+  claim every truths: List<Bool> {
+    if result and all_hold(factor, truths) and any_holds(divisor, truths) {
+      any line in known { all_hold(line, truths) }
     }
   }
 

@@ -13,10 +13,10 @@ pub type Divisor = plain(List<Line>) | group(Group)
 // those lines would share. They aren't kept, since they can far outnumber the table's.
 pub data Group { needed: Size, members: List<Size>, absorbed_beside: Line? = none }
 
-pub spec fn Divisor.holds(self, case: [Bool]) -> Bool {
+pub spec fn Divisor.holds(self, truths: [Bool]) -> Bool {
   match self {
-    :plain(lines) => any_holds(lines, case)
-    :group(group) => group.members.count(member => is_true(member, case)) >= group.needed
+    :plain(lines) => any_holds(lines, truths)
+    :group(group) => group.members.count(member => is_true(member, truths)) >= group.needed
   }
 }
 
@@ -45,8 +45,8 @@ pub spec fn size_of(divisor: Divisor) -> Int {
 
 // The lines have to be in order of size.
 pub fn divide_by(divisor: Divisor, lines: [Line]) -> Division {
-  claim every case: List<Bool> {
-    any_holds(lines, case) == result.holds(divisor.holds(case), case)
+  claim every truths: List<Bool> {
+    any_holds(lines, truths) == result.holds(divisor.holds(truths), truths)
   }
 
   claim every count: Int {
@@ -67,8 +67,8 @@ pub fn divide_by(divisor: Divisor, lines: [Line]) -> Division {
 // The lines that spell out "at least `needed` of `members`".
 pub fn combinations(needed: Size, members: [Size]) -> List<Line> {
   claim terminates
-  claim every case: List<Bool> {
-    any_holds(result, case) == (members.count(member => is_true(member, case)) >= needed)
+  claim every truths: List<Bool> {
+    any_holds(result, truths) == (members.count(member => is_true(member, truths)) >= needed)
   }
 
   claim every count: Int {

@@ -74,7 +74,7 @@ pub fn factor<C: Key + Copy + Owned + Shown>(lines: [List<C>], cost_of: fn(C) ->
 
   prove every case: List<C> { is_met_in(rule, case) == some_line_holds(lines, case) } by {
     building.same_case_exists(case, table.varying)
-    tables.means_the_same(table, kept, case)
+    tables.holds_as_its_lines_do(table, kept, case)
     prove is_met_in(rest, case)
       == any line in table.lines { tables.numbers_hold(line, table.varying, case) }
   }

@@ -74,8 +74,9 @@ pub fn common_parts(lines: [Line]) -> Line {
 }
 
 pub fn without_common(lines: [Line]) -> List<Line> {
-  claim every case: List<Bool> {
-    any_holds(lines, case) == (all_hold(common_parts(lines), case) and any_holds(result, case))
+  claim every truths: List<Bool> {
+    any_holds(lines, truths)
+      == (all_hold(common_parts(lines), truths) and any_holds(result, truths))
   }
 
   claim if common_parts(lines).size > 0 and lines.size > 0 {

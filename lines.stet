@@ -6,15 +6,16 @@ part proofs/lines
 // condition, or a piece of the rule that has already been nested.
 pub type Line = List<Size>
 
-// In the claims about lines, a case says whether each part is true.
-pub spec fn is_true(part: Int, case: [Bool]) -> Bool { 0 <= part < case.size and case[part] }
+// `truths` says whether each part is true. It isn't a *case*, which is always a list of the
+// conditions that are true.
+pub spec fn is_true(part: Int, truths: [Bool]) -> Bool { 0 <= part < truths.size and truths[part] }
 
-pub spec fn all_hold(line: [Size], case: [Bool]) -> Bool {
-  every part in line { is_true(part, case) }
+pub spec fn all_hold(line: [Size], truths: [Bool]) -> Bool {
+  every part in line { is_true(part, truths) }
 }
 
-pub spec fn any_holds(lines: [Line], case: [Bool]) -> Bool {
-  any line in lines { all_hold(line, case) }
+pub spec fn any_holds(lines: [Line], truths: [Bool]) -> Bool {
+  any line in lines { all_hold(line, truths) }
 }
 
 pub spec fn line_cost(line: [Size], costs: [Int]) -> Int {
@@ -93,8 +94,8 @@ pub fn includes(line: [Size], other: [Size]) -> Bool {
 
 // The line that asks for both of these, which have nothing in common.
 pub fn joined(first: Line, second: Line) -> Line {
-  claim every case: List<Bool> {
-    all_hold(result, case) == (all_hold(first, case) and all_hold(second, case))
+  claim every truths: List<Bool> {
+    all_hold(result, truths) == (all_hold(first, truths) and all_hold(second, truths))
   }
 
   claim every count: Int {
@@ -107,9 +108,9 @@ pub fn joined(first: Line, second: Line) -> Line {
 // Whether `line` includes one of `known`, so that it accepts no case that they don't. The known
 // lines have to be in order of size.
 pub fn is_absorbed(line: Line, known: Set<Line>) -> Bool {
-  claim every case: List<Bool> {
-    if result and all_hold(line, case) {
-      any other in known { all_hold(other, case) }
+  claim every truths: List<Bool> {
+    if result and all_hold(line, truths) {
+      any other in known { all_hold(other, truths) }
     }
   }
 
@@ -141,7 +142,7 @@ pub fn is_absorbed(line: Line, known: Set<Line>) -> Bool {
 
 pub fn shortest_first(lines: [Line]) -> List<Line> {
   claim every costs: List<Int> { total_cost(result, costs) == total_cost(lines, costs) }
-  claim every case: List<Bool> { any_holds(result, case) == any_holds(lines, case) }
+  claim every truths: List<Bool> { any_holds(result, truths) == any_holds(lines, truths) }
   claim is_permutation(result, lines) and is_shortest_first(result)
 
   lines.sorted_by(line => line.size)
@@ -153,7 +154,7 @@ pub fn without_absorbed(lines: [Line]) -> List<Line> {
     if costs.all(cost => cost >= 0) { total_cost(result, costs) <= total_cost(lines, costs) }
   }
 
-  claim every case: List<Bool> { any_holds(result, case) == any_holds(lines, case) }
+  claim every truths: List<Bool> { any_holds(result, truths) == any_holds(lines, truths) }
   claim every line in result { lines.has(line) }
   claim total_size(result) <= total_size(lines)
   claim all_build_on(lines, result)
@@ -184,7 +185,9 @@ pub fn without_absorbed(lines: [Line]) -> List<Line> {
       every other in kept { not only_adds_to(other, lines) }
     }
 
-    invariant every case: List<Bool> { any_holds(kept, case) == any_holds(by_size[..at], case) }
+    invariant every truths: List<Bool> {
+      any_holds(kept, truths) == any_holds(by_size[..at], truths)
+    }
 
     if is_absorbed(line, known) { continue }
 
@@ -211,7 +214,7 @@ pub fn without_absorbed(lines: [Line]) -> List<Line> {
 // Adds those of `extra` that the lines absorb and don't have, which changes nothing that they
 // accept. The lines have to be in order of size.
 pub fn with_absorbed(lines: [Line], extra: [Line]) -> List<Line> {
-  claim every case: List<Bool> { any_holds(result, case) == any_holds(lines, case) }
+  claim every truths: List<Bool> { any_holds(result, truths) == any_holds(lines, truths) }
   claim every line in result { lines.has(line) or extra.has(line) }
 
   known = Set.of(lines)

@@ -32,7 +32,7 @@ pub spec fn is_priced(rule: Rule<Size>, prices: [u32]) -> Bool {
 }
 
 // Whether each part is true, in a case that's given as a list of the conditions that are.
-spec fn Parts.values(self, case: [Size]) -> [Bool] { @rules.map(rule => is_met_in(rule, case)) }
+spec fn Parts.truths_in(self, case: [Size]) -> [Bool] { @rules.map(rule => is_met_in(rule, case)) }
 
 // `prices` has the reading cost of each condition that the lines name. No line absorbs another.
 pub fn nest_lines(lines: [Line], prices: [u32]) -> Rule<Size> {
@@ -60,7 +60,7 @@ pub fn nest_lines(lines: [Line], prices: [u32]) -> Rule<Size> {
   // So far the parts are just the conditions. Without this step, a fresh search loses the proof.
   prove every case: List<Size> {
     every line in lines {
-      all_hold(line, parts.values(case))
+      all_hold(line, parts.truths_in(case))
         == every number in line { number < prices.size and case.has(number) }
     }
   }
@@ -81,7 +81,7 @@ fn nest_table(lines: [Line], parts: Parts) -> Rule<Size> {
   claim is_priced(result, parts.prices)
   claim cost_at(result, parts.prices) <= total_cost(lines, parts.costs)
   claim every case: List<Size> {
-    is_met_in(result, case) == any_holds(lines, parts.values(case))
+    is_met_in(result, case) == any_holds(lines, parts.truths_in(case))
   }
 
   searched = nest(lines, parts)
@@ -112,7 +112,7 @@ fn nest(given: [Line], given_parts: Parts) -> Rule<Size> {
   claim is_priced(result, given_parts.prices)
   claim cost_at(result, given_parts.prices) <= total_cost(given, given_parts.costs)
   claim every case: List<Size> {
-    is_met_in(result, case) == any_holds(given, given_parts.values(case))
+    is_met_in(result, case) == any_holds(given, given_parts.truths_in(case))
   }
 
   var lines = copy given, parts = copy given_parts
@@ -126,7 +126,7 @@ fn nest(given: [Line], given_parts: Parts) -> Rule<Size> {
     invariant parts.prices == given_parts.prices
       and total_cost(lines, parts.costs) <= total_cost(given, given_parts.costs)
     invariant every case: List<Size> {
-      any_holds(lines, parts.values(case)) == any_holds(given, given_parts.values(case))
+      any_holds(lines, parts.truths_in(case)) == any_holds(given, given_parts.truths_in(case))
     }
 
     size = mention_count(lines)
@@ -157,7 +157,7 @@ fn pull_out(divisor: Divisor, edit lines: List<Line>, edit parts: Parts) {
   claim parts.rules.size > old parts.rules.size and are_below(lines, parts.rules.size)
   claim total_cost(lines, parts.costs) <= total_cost(old lines, old parts.costs)
   claim every case: List<Size> {
-    any_holds(lines, parts.values(case)) == any_holds(old lines, (old parts).values(case))
+    any_holds(lines, parts.truths_in(case)) == any_holds(old lines, (old parts).truths_in(case))
   }
 
   spec before = parts
@@ -177,7 +177,9 @@ fn rule_for(divisor: Divisor, parts: Parts) -> Rule<Size> {
   proved require divisor.is_below(parts.rules.size)
   decreases (size_of(divisor), 1)
   claim is_priced(result, parts.prices)
-  claim every case: List<Size> { is_met_in(result, case) == divisor.holds(parts.values(case)) }
+  claim every case: List<Size> {
+    is_met_in(result, case) == divisor.holds(parts.truths_in(case))
+  }
 
   match divisor {
     :plain(lines) => nest(without_absorbed(lines), parts)
@@ -194,8 +196,8 @@ fn Parts.substitute(edit self, division: Division, rule: Rule<Size>) -> List<Lin
     and @rules.size == old @rules.size + 1
     and (old @rules).is_prefix_of(@rules)
   claim every case: List<Size> {
-    any_holds(result, @values(case))
-      == division.holds(is_met_in(rule, case), (old self).values(case))
+    any_holds(result, @truths_in(case))
+      == division.holds(is_met_in(rule, case), (old self).truths_in(case))
   }
 
   part = @add(rule)
@@ -209,7 +211,7 @@ fn Parts.add(edit self, take rule: Rule<Size>) -> Size {
   claim result == old @rules.size and @prices == old @prices
   claim @rules.size == result + 1 and (old @rules).is_prefix_of(@rules) and @rules[result] == rule
   claim every case: List<Size> {
-    @values(case) == (old self).values(case) + [is_met_in(rule, case)]
+    @truths_in(case) == (old self).truths_in(case) + [is_met_in(rule, case)]
   }
 
   effort = effort_at(rule, @prices)
@@ -239,7 +241,9 @@ fn Parts.written_out(self, lines: [Line]) -> Rule<Size> {
   proved require are_below(lines, @rules.size)
   claim is_priced(result, @prices)
   claim cost_at(result, @prices) == total_cost(lines, @costs)
-  claim every case: List<Size> { is_met_in(result, case) == any_holds(lines, @values(case)) }
+  claim every case: List<Size> {
+    is_met_in(result, case) == any_holds(lines, @truths_in(case))
+  }
 
   sides = lines.map(line => @line_rule(line))
   building.any_of(sides)
@@ -249,7 +253,7 @@ fn Parts.line_rule(self, line: Line) -> Rule<Size> {
   proved require is_below(line, @rules.size)
   claim is_priced(result, @prices)
   claim cost_at(result, @prices) == line_cost(line, @costs)
-  claim every case: List<Size> { is_met_in(result, case) == all_hold(line, @values(case)) }
+  claim every case: List<Size> { is_met_in(result, case) == all_hold(line, @truths_in(case)) }
 
   factors = @rules_of(line)
   proof building.costs_add_up(factors, @prices)

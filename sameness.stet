@@ -2,12 +2,12 @@
 
 import ./rules { Rule, is_met_in }
 
-spec fn mean_the_same(first: Rule<Size>, second: Rule<Size>) -> Bool {
+spec fn accept_the_same(first: Rule<Size>, second: Rule<Size>) -> Bool {
   every case: List<Size> { is_met_in(first, case) == is_met_in(second, case) }
 }
 
 pub fn is_same(first: Rule<Size>, second: Rule<Size>) -> Bool {
-  claim if result { mean_the_same(first, second) }
+  claim if result { accept_the_same(first, second) }
 
   if first is :condition(_) or second is :condition(_) { return first == second }
   names_in(first) == names_in(second) and standard(first) == standard(second)
@@ -15,7 +15,7 @@ pub fn is_same(first: Rule<Size>, second: Rule<Size>) -> Bool {
 
 pub fn has_same(parts: [Rule<Size>], wanted: Rule<Size>) -> Bool {
   claim if result {
-    any part in parts { mean_the_same(part, wanted) }
+    any part in parts { accept_the_same(part, wanted) }
   }
 
   parts.any(part => is_same(part, wanted))
@@ -27,7 +27,7 @@ pub fn names_in(rule: Rule<Size>) -> List<Size> { rule.conditions().sorted() }
 // Rules that are the same are equal in this form. The reading order won't do, since it can't tell
 // "a and b" from "a or b".
 fn standard(rule: Rule<Size>) -> Rule<Size> {
-  claim mean_the_same(result, rule)
+  claim accept_the_same(result, rule)
 
   match rule {
     :condition(_) => rule

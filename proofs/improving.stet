@@ -28,7 +28,7 @@ pub proof fn factoring_carries_over<C: Key + Copy + Owned>(
   require conditions.size <= 1 << 48, conditions.all_distinct(condition => condition)
   require stand_for(numbered_lines, lines, conditions)
   require are_labels(mentions(rule), mentions(numbers), conditions)
-  require building.means_the_same(numbers, rule, conditions)
+  require building.is_numbered_form(numbers, rule, conditions)
   require is_factoring_of(rule, lines)
   claim is_factoring_of(numbers, numbered_lines)
 

@@ -80,7 +80,7 @@ test "a group of one condition is plain, but an empty group isn't, nor one that 
   expect with_never.short_outline(80) == "all of:\n- a\n- never"
 }
 
-// A slow model, from the ticket's words. It joins the outline's lines, and never sees the rule.
+// A slow model, from the words of README.md. It joins the outline's lines, and never sees the rule.
 fn shortened(outline: Str, width: Size) -> Text {
   lines = outline.lines()
   var kept = List<Text>(), at = 0
