@@ -60,11 +60,16 @@ pub fn Catalog.push(edit self, line: Line, index: FactIndex) {
 pub fn Catalog.swap_remove(edit self, row: Size, index: FactIndex) -> Line {
   proved require row < @lines.size, are_below(@lines, index.count())
 
-  last = @lines.size - 1
-  moved = @headings_of(@lines[last], index)
   toggle(edit @filed, @headings_of(@lines[row], index), row)
-  toggle(edit @filed, moved, last)
-  toggle(edit @filed, moved, row)
+
+  // The line that moves is taken out under its old row, and filed under its new one.
+  last = @lines.size - 1
+  if row != last {
+    moved = @headings_of(@lines[last], index)
+    toggle(edit @filed, moved, last)
+    toggle(edit @filed, moved, row)
+  }
+
   @lines.swap_remove(row)
 }
 
@@ -111,16 +116,17 @@ pub fn Catalog.rows_open_to(self, implied: [Size], index: FactIndex) -> List<Siz
   claim is_below(result, @lines.size)
 
   var words = List.filled(@lines.size.ceil_div(64), u64(0))
-  @change(edit words, :rarest_outside_columns(none), (_, word, filed) => word | filed)
+  @merge_filed(edit words, :rarest_outside_columns(none), (_, word, filed) => word | filed)
   for number in implied {
-    @change(edit words, :rarest_outside_columns(number), (_, word, filed) => word | filed)
+    @merge_filed(edit words, :rarest_outside_columns(number), (_, word, filed) => word | filed)
   }
 
+  // Of the lines that name each value's column, only those with that very value stay.
   for number in implied {
     column = index.column_number(number) else continue
     before = copy words
-    @change(edit words, :column(column), (_, word, filed) => word & ~filed)
-    @change(edit words, :value(number), (at, word, filed) => word | (filed & before[at]))
+    @merge_filed(edit words, :column(column), (_, word, filed) => word & ~filed)
+    @merge_filed(edit words, :value(number), (at, word, filed) => word | (filed & before[at]))
   }
 
   var rows = List<Size>()
@@ -129,7 +135,7 @@ pub fn Catalog.rows_open_to(self, implied: [Size], index: FactIndex) -> List<Siz
 }
 
 // Combines each of `words` with the one that's filed at the same place under the heading.
-inline fn Catalog.change(
+inline fn Catalog.merge_filed(
   self,
   edit words: [u64],
   heading: Heading,

@@ -69,6 +69,8 @@ fn as_seen(text: Str) -> Text {
   seen
 }
 
+// This has to match README.md's list of spaces. `Char.is_space` goes by Unicode, so
+// tests/quoting.tests checks that the two still agree.
 fn is_space(char: Char) -> Bool { char.is_space() and not is_control(char) }
 
 fn has_control(text: Str) -> Bool {

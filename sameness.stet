@@ -46,12 +46,18 @@ fn standard_parts(parts: [Rule<Size>]) -> List<Rule<Size>> {
   parts.map(part => standard(part)).sorted_by(encoded)
 }
 
-// No two tidied rules give the same numbers.
+// No two tidied rules give the same numbers. A group begins with how many parts it has, and a
+// condition with 0, which is no tidied group's size.
 fn encoded(rule: Rule<Size>) -> List<Size> {
   match rule {
     :condition(number) => [0, number]
-    :all_of(parts) => [parts.size, parts.size] + parts.flat_map(encoded)
-    :any_of(parts) => [parts.size, 1] + parts.flat_map(encoded)
-    :at_least(needed, parts) => [parts.size, needed] + parts.flat_map(encoded)
+    :all_of(parts) => encoded_at_least(parts.size, parts)
+    :any_of(parts) => encoded_at_least(1, parts)
+    :at_least(needed, parts) => encoded_at_least(needed, parts)
   }
+}
+
+// An "and" is at least all of its parts, and an "or" at least one. A tidied "at least" is neither.
+fn encoded_at_least(needed: Size, parts: [Rule<Size>]) -> List<Size> {
+  [parts.size, needed] + parts.flat_map(encoded)
 }
