@@ -97,18 +97,18 @@ fn columns_named(line: Line, index: FactIndex) -> List<Size> {
 type CoveredBy = one_line | several_lines(Budget)
 
 // Goes from the last line to the first, and drops each one that the remaining others cover.
-fn without_covered(lines: [Line], index: FactIndex, take covered_by: CoveredBy) -> List<Line> {
+fn without_covered(lines: [Line], index: FactIndex, covered_by: CoveredBy) -> List<Line> {
   proved require are_below(lines, index.count())
   claim every line in result { lines.has(line) }
   claim agree(result, lines, index)
 
-  var left = Catalog.new(lines, index)
+  var left = Catalog.new(lines, index), cover = copy covered_by
   for at in reverse 0..lines.size {
     // No possible case is lost, even if two lines cover each other.
     invariant agree(left.lines, lines, index)
 
     line = left.swap_remove(at, index)
-    is_needless = if edit covered_by is :several_lines(budget) and not budget.is_spent() {
+    is_needless = if edit cover is :several_lines(budget) and not budget.is_spent() {
       ask(line, left, :full, index, edit budget) == :yes
     } else {
       is_covered_by_one(line, left, index)
