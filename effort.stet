@@ -10,23 +10,22 @@ pub data Effort { cost: Int, condition_count: Size }
 
 Effort is Ordered
 
-pub fn effort_of<C: Copy + Owned>(rule: Rule<C>, cost_of: fn(C) -> u32) -> Effort {
-  claim result.cost == mentions(rule).sum(condition => Int(cost_of(condition)))
-  claim result.condition_count == mentions(rule).size
-
-  conditions = rule.conditions()
-  Effort {
-    cost: conditions.sum(condition => Int(cost_of(condition))),
-    condition_count: conditions.size,
-  }
-}
-
-// The same, for a rule over numbered conditions.
 pub fn effort_at(rule: Rule<Size>, prices: [u32]) -> Effort {
   proved require is_below(mentions(rule), prices.size)
-  claim result.cost == cost_at(rule, prices)
+  claim result.cost == cost_at(rule, prices) and result.condition_count == mentions(rule).size
 
-  effort_of(rule, number => prices[number])
+  numbers = rule.conditions()
+  Effort { cost: numbers.sum(number => Int(prices[number])), condition_count: numbers.size }
+}
+
+pub fn is_easier(rule: Rule<Size>, other: Rule<Size>, prices: [u32]) -> Bool {
+  proved require is_below(mentions(rule), prices.size), is_below(mentions(other), prices.size)
+  claim result
+    == (cost_at(rule, prices) < cost_at(other, prices)
+      or (cost_at(rule, prices) == cost_at(other, prices)
+        and mentions(rule).size < mentions(other).size))
+
+  effort_at(rule, prices) < effort_at(other, prices)
 }
 
 // The effort as one number, which the search can add up and multiply.

@@ -2,8 +2,8 @@
 
 part proofs/improving
 
-import ./building { are_labels, is_same_case, is_within, labeled }
-import ./effort { effort_at, effort_of }
+import ./building { are_labels, cost_at, is_same_case, is_within, labeled }
+import ./effort { is_easier }
 import ./fact_index { FactIndex }
 import ./factoring { factor }
 import ./facts { Fact, all_conditions, are_refused, bear_on, index_of, is_possible }
@@ -41,6 +41,8 @@ pub fn improved<C: Key + Copy + Owned + Shown>(
 
   prices = conditions.map(condition => cost_in(costs, condition))
   best = best_rule(numbered_plain, numbered_lines, index_of(facts, conditions), conditions, prices)
+  if not is_easier(best, numbered_plain, prices) { return plain }
+
   rule = labeled(best, conditions)
   proof sparing_carries_over(mentions(best), mentions(rule), numbered_lines, lines, conditions)
   prove every case: List<C> {
@@ -49,7 +51,10 @@ pub fn improved<C: Key + Copy + Owned + Shown>(
     building.same_case_exists(case, conditions)
   }
 
-  if is_easier(rule, plain, costs) { rule } else { plain }
+  prove mentions(rule).sum(condition => Int(cost_in(costs, condition))) == cost_at(best, prices)
+  prove mentions(plain).sum(condition => Int(cost_in(costs, condition)))
+    == cost_at(numbered_plain, prices)
+  rule
 }
 
 // Factoring the shortened lines afresh usually does best. But a line that the facts make needless
@@ -75,7 +80,7 @@ fn best_rule<C: Key + Copy + Owned + Shown>(
   proof still_sparing(mentions(pruned), mentions(plain), lines)
   fresh = factored_afresh(plain, shortened, conditions, prices)
 
-  best = if effort_at(fresh, prices) < effort_at(pruned, prices) { fresh } else { pruned }
+  best = if is_easier(fresh, pruned, prices) { fresh } else { pruned }
   ordered = building.in_reading_order(best)
   proof building.same_cost_is_within(ordered, best, conditions.size)
   ordered
@@ -154,13 +159,6 @@ pub fn factor_at<C: Key + Copy + Owned + Shown>(lines: [List<C>], costs: Map<C, 
 
 // `costs` has the lines' conditions. One that only a fact names is never read, so it costs nothing.
 pub fn cost_in<C: Key>(costs: Map<C, u32>, condition: C) -> u32 { costs.get(condition) else 0 }
-
-fn is_easier<C: Key + Copy + Owned>(rule: Rule<C>, other: Rule<C>, costs: Map<C, u32>) -> Bool {
-  claim result == reads_easier(rule, other, condition => cost_in(costs, condition))
-
-  effort_of(rule, condition => cost_in(costs, condition))
-    < effort_of(other, condition => cost_in(costs, condition))
-}
 
 // The claims above are written in terms of these definitions.
 
