@@ -1,24 +1,14 @@
 import random
 
+import ./tests/line_lists { accept, every_combination, some_of }
+
 type Small = Int where 0 <= it < 10
 
 // There are three columns, 8 is a step below 7, and no fact names 9.
 fn small_index() -> FactIndex { FactIndex.new([[0, 1], [2, 3], [4, 5, 6]], [[8, 7]], 10) }
 
 fn small_cases() -> List<Line> {
-  choices: List<List<Line>> = [
-    [[0], [1]],
-    [[2], [3]],
-    [[4], [5], [6]],
-    [[], [8], [7, 8]],
-    [[], [9]],
-  ]
-  var cases: List<Line> = [[]]
-  for choice in choices {
-    cases = cases.flat_map(case => choice.map(more => case + more))
-  }
-
-  cases
+  every_combination([[[0], [1]], [[2], [3]], [[4], [5], [6]], [[], [8], [7, 8]], [[], [9]]])
 }
 
 fn answer_for(line: Line, others: [Line], allowance: Int) -> Answer {
@@ -33,12 +23,12 @@ test "a line is covered exactly if the others accept all its possible cases" (
   others = pairs
     .map(((a, b)) => Set.of([Size(a), Size(b)]).keys().sorted())
     .filter(line => not index.has_clash(line))
-  rejected = small_cases().filter(case => not others.any(line => line.all(n => case.has(n))))
+  rejected = small_cases().filter(case => not accept(others, case))
 
   lines: List<Line> = [[], [0], [4], [7], [8], [9], [1, 2], [5, 7], [8, 9], [3, 6, 9]]
   for line in lines {
     expect answer_for(line, others, 10_000)
-      == if rejected.any(case => line.all(n => case.has(n))) { :no } else { :yes }
+      == if rejected.any(case => accept([line], case)) { :no } else { :yes }
   }
 }
 
@@ -57,12 +47,9 @@ test "questions share what's unspent, and pay for gathering their lines too" {
   expect ask([], others, :full, small_index(), edit budget) == :gave_up
 }
 
-fn accepts(lines: [Line], case: Line) -> Bool { lines.any(line => line.all(n => case.has(n))) }
-
 fn drawn_line(size: Int, edit rng: random.Rng) -> Line {
-  var numbers = copy small_cases()[rng.below(72)]
-  rng.shuffle(edit numbers)
-  numbers.first_items(size).sorted()
+  case = small_cases()[rng.below(72)]
+  some_of(case, size, edit rng).sorted()
 }
 
 test "a catalog of several words of rows still finds every cover as lines come and go" (seed: u64) {
@@ -80,12 +67,12 @@ test "a catalog of several words of rows still finds every cover as lines come a
     expect catalog.swap_remove(row, index) == model.swap_remove(row)
 
     line = drawn_line(1 + rng.below(5), edit rng)
-    own_cases = cases.filter(case => accepts([line], case))
+    own_cases = cases.filter(case => accept([line], case))
     expect is_covered_by_one(line, catalog, index)
-      == model.any(other => own_cases.all(case => accepts([other], case)))
+      == model.any(other => own_cases.all(case => accept([other], case)))
     for question in Question.all {
       expect ask(line, catalog, question, index, edit budget)
-        == if own_cases.all(case => accepts(model, case)) { :yes } else { :no }
+        == if own_cases.all(case => accept(model, case)) { :yes } else { :no }
     }
 
     if line.size > 2 {

@@ -1,4 +1,5 @@
 import ./lines { without_absorbed }
+import ./tests/line_lists { accept, every_case }
 
 test "a product divides by one of its factors" {
   // 02 + 03 + 12 + 13 + 04 = (0 + 1)(2 + 3) + 04
@@ -22,14 +23,10 @@ fn lines_of(drawn: [List<Small>]) -> List<Line> {
   without_absorbed(drawn.map(numbers => Set.of(numbers).map(n => Size(n)).sorted()))
 }
 
-fn accept(lines: [Line], case: Int) -> Bool {
-  lines.any(line => line.all(n => (case >> n) & 1 == 1))
-}
-
 test "a division accepts what its lines do" (a: List<List<Small>>, b: List<List<Small>>) {
   (lines, divisor) = (lines_of(a), lines_of(b))
   Division { quotient, remainder } = divide(lines, divisor)
-  for case in 0..32 {
+  for case in every_case<Size>([0, 1, 2, 3, 4]) {
     expect accept(lines, case)
       == (accept(quotient, case) and accept(divisor, case) or accept(remainder, case))
   }

@@ -3,18 +3,15 @@
 import factoring { Fact, Rule, factor_with_facts }
 import random
 
+import ./line_lists { every_combination }
+
 // Condition 203 is value 3 of column 2.
 fn columns_of(count: Int, size: Int) -> List<List<Int>> {
   List.filled_by(count, column => List.filled_by(size, value => 100 * (column + 1) + value))
 }
 
-fn combinations(columns: [List<Int>]) -> List<List<Int>> {
-  var lines: List<List<Int>> = [[]]
-  for values in columns {
-    lines = lines.flat_map(line => values.map(value => line + [value]))
-  }
-
-  lines
+fn full_table(columns: [List<Int>]) -> List<List<Int>> {
+  every_combination(columns.map(values => values.map(value => [value].list())))
 }
 
 fn rule_for(lines: [List<Int>], columns: [List<Int>]) -> Rule<Int> {
@@ -24,7 +21,7 @@ fn rule_for(lines: [List<Int>], columns: [List<Int>]) -> Rule<Int> {
 test "a policy that's spelled out over six columns of five values comes back" {
   set_time_limit(120s)
 
-  lines = combinations(columns_of(6, 5)).filter(line => line.count(value => value % 100 == 0) >= 2)
+  lines = full_table(columns_of(6, 5)).filter(line => line.count(value => value % 100 == 0) >= 2)
   expect lines.size == 5385
   expect "{rule_for(lines, columns_of(6, 5))}" == "at least 2 of (100, 200, 300, 400, 500, 600)"
 }
@@ -32,7 +29,7 @@ test "a policy that's spelled out over six columns of five values comes back" {
 test "5,000 scattered lines over six columns of five values keep their answers" {
   set_time_limit(120s)
 
-  var rng = random.new(1), cases = combinations(columns_of(6, 5))
+  var rng = random.new(1), cases = full_table(columns_of(6, 5))
   rng.shuffle(edit cases)
   rule = rule_for(cases[..5000], columns_of(6, 5))
   for at in 0..cases.size by 10 {
@@ -43,7 +40,7 @@ test "5,000 scattered lines over six columns of five values keep their answers" 
 test "the search never gives up on a table that spells out all its columns" {
   set_time_limit(120s)
 
-  expect "{rule_for(combinations(columns_of(12, 2)), columns_of(12, 2))}" == "always"
+  expect "{rule_for(full_table(columns_of(12, 2)), columns_of(12, 2))}" == "always"
 }
 
 test "the search gives up on a question that would take too long" {

@@ -4,9 +4,10 @@ import factoring { Fact, Rule, factor, factor_with_facts }
 import random
 
 import ./fact_tables {
-  accept, columns_of, drawn_facts, drawn_lines, letters, possible_cases, scales_of, spelled_out,
+  columns_of, drawn_facts, drawn_lines, letters, possible_cases, scales_of, spelled_out,
 }
 import ./helpers { has_absorbed_part, is_tidy }
+import ./line_lists { accept }
 
 type Job { lines: List<List<Char>>, facts: List<Fact<Char>>, costs: List<u32> }
 

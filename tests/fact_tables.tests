@@ -3,6 +3,7 @@
 import factoring { Fact }
 import random
 
+import ./line_lists { every_case }
 import ./nested_rules { lines_of, random_rule }
 
 pub const letters = "abcdefghij".char_list()
@@ -31,9 +32,7 @@ pub fn scales_of(facts: [Fact<Char>]) -> List<List<Char>> {
 
 // Each case lists the letters that are true in it.
 pub fn possible_cases(facts: [Fact<Char>]) -> List<List<Char>> {
-  var cases: List<List<Char>> = [[]]
-  for letter in letters { cases += cases.map(case => case + [letter]) }
-  cases.filter(case => facts.all(fact => keeps(case, fact)))
+  every_case(letters).filter(case => facts.all(fact => keeps(case, fact)))
 }
 
 fn keeps(case: [Char], fact: Fact<Char>) -> Bool {
@@ -41,10 +40,6 @@ fn keeps(case: [Char], fact: Fact<Char>) -> Bool {
     :column(values) => values.count(value => case.has(value)) == 1
     :scale(steps) => steps.map(step => not case.has(step)).is_sorted()
   }
-}
-
-pub fn accept(lines: [List<Char>], case: [Char]) -> Bool {
-  lines.any(line => line.all(letter => case.has(letter)))
 }
 
 // Writes each line once for every value of each column that it doesn't name.

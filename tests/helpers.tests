@@ -3,6 +3,8 @@
 import factoring { Rule, factor }
 import random
 
+import ./line_lists { accept, every_case }
+
 pub fn lines_of(text: Str) -> List<List<Char>> { text.words().map(word => word.char_list()) }
 
 // The nested rule for some lines whose conditions all cost the same, on one line.
@@ -22,13 +24,8 @@ pub fn crowded_lines(seed: u64) -> List<List<Char>> {
 pub fn check_promises(lines: [List<Char>], cost_of: fn(Char) -> u32) {
   rule = factor(lines, cost_of)
   letters = Set.of(lines.flatten())
-  for case in 0..(1 << letters.size) {
-    true_letters = letters.keys().filter(letter => {
-      (case >> (letters.position(letter) else panic("it's one of the letters"))) & 1 == 1
-    })
-
-    expect rule.accepts(letter => true_letters.has(letter))
-      == lines.any(line => line.all(letter => true_letters.has(letter)))
+  for case in every_case(letters.keys()) {
+    expect rule.accepts(letter => case.has(letter)) == accept(lines, case)
   }
 
   expect rule.cost(cost_of) <= lines.flatten().sum(letter => Int(cost_of(letter)))

@@ -5,17 +5,12 @@ import factoring { Rule, factor }
 import random
 
 import ./helpers { check_promises }
+import ./line_lists { some_of }
 
 const alphabet = "abcdefghijk"
 
 fn pairs_of(letters: [Char]) -> List<List<Char>> {
   letters.flat_map(low => letters.filter(high => low < high).map(high => [low, high].list()))
-}
-
-fn some_of(letters: [Char], count: Int, edit rng: random.Rng) -> List<Char> {
-  var shuffled = letters.list()
-  rng.shuffle(edit shuffled)
-  shuffled[..count].list()
 }
 
 // The pairs of four letters, and other lines that compete for those letters. Sometimes all the

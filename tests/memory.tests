@@ -4,6 +4,7 @@ import factoring { Rule, factor }
 import random
 import tasks
 
+import ./line_lists { some_of }
 import ./nested_rules { lines_for }
 
 // Fails the test if `factor` needs over a megabyte, and a kilobyte for each condition in each line.
@@ -51,20 +52,14 @@ test "many groups whose lines are mostly absorbed fit in memory" {
 // Tables with many divisors to try, or large ones.
 type Shape = checklist | near_misses | steps | windows | scattered | stand_ins
 
-fn some_of(count: Int, total: Int, edit rng: random.Rng) -> List<Int> {
-  var all = numbers(0, total)
-  rng.shuffle(edit all)
-  all[..count].list()
-}
-
 fn drawn_table(shape: Shape, edit rng: random.Rng) -> List<List<Int>> {
   size = 240 + rng.below(20)
   lines = match shape {
     :checklist => all_but_one(numbers(0, size))
-    :near_misses => List.filled_by(size, _ => some_of(size - 3, size, edit rng))
+    :near_misses => List.filled_by(size, _ => some_of(numbers(0, size), size - 3, edit rng))
     :steps => staircase(size, List.filled_by(3 + rng.below(5), at => numbers(2000 + at, 2)))
     :windows => List.filled_by(size, at => numbers(at, size / 2))
-    :scattered => List.filled_by(size / 8, _ => some_of(size, 2 * size, edit rng))
+    :scattered => List.filled_by(size / 8, _ => some_of(numbers(0, 2 * size), size, edit rng))
     :stand_ins => trios_with_stand_ins(size / 10, numbers(0, size / 7))
   }
 
