@@ -4,7 +4,7 @@
 import factoring { Rule, factor }
 import random
 
-import ./helpers { crowded_lines }
+import ./helpers { cost_in, crowded_lines }
 import ./nested_rules { lines_for, lines_of, random_rule }
 
 fn as_sets(lines: [List<Int>]) -> List<List<Int>> { lines.map(line => line.sorted()).sorted() }
@@ -45,9 +45,9 @@ fn leaves_a_common_factor(rule: Rule<Char>) -> Bool {
 }
 
 test "the sides of an or are left with no factor in common" {
-  costs = each([1, 1, 1, 1, 1, 1, 1], [0, 0, 1, 0, 1, 1, 0], [0, 0, 0, 1, 1, 2, 1])
+  costs: [u32; 7] = each([1, 1, 1, 1, 1, 1, 1], [0, 0, 1, 0, 1, 1, 0], [0, 0, 0, 1, 1, 2, 1])
   for seed in 0..100 {
-    rule = factor(crowded_lines(u64(seed)), letter => u32(costs[Int(letter) - Int('a')]))
+    rule = factor(crowded_lines(u64(seed)), letter => cost_in(costs, letter))
     expect not leaves_a_common_factor(rule)
   }
 }

@@ -14,7 +14,7 @@ fn full_table(columns: [List<Int>]) -> List<List<Int>> {
   every_combination(columns.map(values => values.map(value => [value].list())))
 }
 
-fn rule_for(lines: [List<Int>], columns: [List<Int>]) -> Rule<Int> {
+fn rule_with_columns(lines: [List<Int>], columns: [List<Int>]) -> Rule<Int> {
   factor_with_facts(lines, columns.map(values => Fact<Int>.column(values)), _ => 1)
 }
 
@@ -23,7 +23,8 @@ test "a policy that's spelled out over six columns of five values comes back" {
 
   lines = full_table(columns_of(6, 5)).filter(line => line.count(value => value % 100 == 0) >= 2)
   expect lines.size == 5385
-  expect "{rule_for(lines, columns_of(6, 5))}" == "at least 2 of (100, 200, 300, 400, 500, 600)"
+  expect "{rule_with_columns(lines, columns_of(6, 5))}"
+    == "at least 2 of (100, 200, 300, 400, 500, 600)"
 }
 
 test "5,000 scattered lines over six columns of five values keep their answers" {
@@ -31,7 +32,7 @@ test "5,000 scattered lines over six columns of five values keep their answers" 
 
   var rng = random.new(1), cases = full_table(columns_of(6, 5))
   rng.shuffle(edit cases)
-  rule = rule_for(cases[..5000], columns_of(6, 5))
+  rule = rule_with_columns(cases[..5000], columns_of(6, 5))
   for at in 0..cases.size by 10 {
     expect rule.accepts(value => cases[at].has(value)) == (at < 5000)
   }
@@ -40,7 +41,7 @@ test "5,000 scattered lines over six columns of five values keep their answers" 
 test "the search never gives up on a table that spells out all its columns" {
   set_time_limit(120s)
 
-  expect "{rule_for(full_table(columns_of(12, 2)), columns_of(12, 2))}" == "always"
+  expect "{rule_with_columns(full_table(columns_of(12, 2)), columns_of(12, 2))}" == "always"
 }
 
 test "the search gives up on a question that would take too long" {
@@ -55,7 +56,7 @@ test "the search gives up on a question that would take too long" {
     }
   }
 
-  rule = rule_for(lines, crowded)
+  rule = rule_with_columns(lines, crowded)
   var rng = random.new(1)
   for _ in 0..100 {
     case = crowded.map(values => values[rng.below(values.size)])
@@ -68,6 +69,6 @@ test "a long chain of yes-or-no questions comes back as any yes" {
 
   questions = columns_of(100, 2)
   lines = List.filled_by(100, at => questions[..at].map(values => values[0]) + [questions[at][1]])
-  expect "{rule_for(lines, questions)}"
+  expect "{rule_with_columns(lines, questions)}"
     == questions.map(values => "{values[1]}").sorted().join(" or ")
 }

@@ -6,7 +6,7 @@ import random
 import ./fact_tables {
   columns_of, drawn_facts, drawn_lines, letters, possible_cases, scales_of, spelled_out,
 }
-import ./helpers { has_absorbed_part, is_tidy }
+import ./helpers { cost_in, has_absorbed_part, is_tidy, parts_of }
 import ./line_lists { accept }
 
 type Job { lines: List<List<Char>>, facts: List<Fact<Char>>, costs: List<u32> }
@@ -22,7 +22,7 @@ fn drawn_jobs(seed: u64) -> List<Job> {
   })
 }
 
-fn Job.cost_of(self, letter: Char) -> u32 { @costs[Int(letter) - Int('a')] }
+fn Job.cost_of(self, letter: Char) -> u32 { cost_in(@costs, letter) }
 
 fn Job.rule(self) -> Rule<Char> {
   factor_with_facts(@lines, @facts, letter => @cost_of(letter))
@@ -32,13 +32,6 @@ fn Job.plain_rule(self) -> Rule<Char> { factor(@lines, letter => @cost_of(letter
 
 fn Job.effort(self, rule: Rule<Char>) -> (Int, Size) {
   (rule.cost(letter => @cost_of(letter)), rule.conditions().size)
-}
-
-fn parts_of(rule: Rule<Char>) -> List<Rule<Char>> {
-  match rule {
-    :condition(_) => []
-    :all_of(parts) | :any_of(parts) | :at_least(_, parts) => parts
-  }
 }
 
 // The rule, and every rule inside it.

@@ -2,6 +2,8 @@
 
 import factoring { Fact, ListedTwice, SameText, ShortFact, factor_with_facts }
 
+import ./texts { Cell }
+
 fn member_with(facts: [Fact<Text>]) -> Text {
   "{factor_with_facts<Text>([["member"]], facts, _ => 1)}"
 }
@@ -26,12 +28,6 @@ test "a condition can't be listed twice, and the refusal names the first in byte
 
 test "a short fact is refused before a condition that's listed twice" {
   expect member_with([:column(["eu", "eu"]), :column(["pro"])]) fails ShortFact {}
-}
-
-data Cell { text: Text, row: Int }
-
-Cell is Shown {
-  fn text(self) -> Text { @text }
 }
 
 test "the same text is refused first, in the lines, the facts or one of each" {

@@ -7,6 +7,9 @@ import ./line_lists { accept, every_case }
 
 pub fn lines_of(text: Str) -> List<List<Char>> { text.words().map(word => word.char_list()) }
 
+// `costs` has a cost for each letter, from "a" on.
+pub fn cost_in(costs: [u32], letter: Char) -> u32 { costs[Int(letter) - Int('a')] }
+
 // The nested rule for some lines whose conditions all cost the same, on one line.
 pub fn factored(text: Str) -> Text { "{factor(lines_of(text), _ => 1)}" }
 
@@ -38,6 +41,13 @@ pub fn check_promises(lines: [List<Char>], cost_of: fn(Char) -> u32) {
   expect factor(lines.reversed(), cost_of) == rule
   expect rule is :all_of([]) | :any_of([]) or is_tidy(rule)
   expect not has_absorbed_part(rule)
+}
+
+pub fn parts_of<C: Copy + Owned>(rule: Rule<C>) -> List<Rule<C>> {
+  match rule {
+    :condition(_) => []
+    :all_of(parts) | :any_of(parts) | :at_least(_, parts) => parts
+  }
 }
 
 // No group is too small to need, repeats its parent's word, or is an "and" or an "or" in disguise.

@@ -4,7 +4,7 @@
 import factoring { Rule, factor }
 import random
 
-import ./helpers { check_promises }
+import ./helpers { check_promises, cost_in }
 import ./line_lists { some_of }
 
 const alphabet = "abcdefghijk"
@@ -76,8 +76,6 @@ fn check_lone_group(lines: [List<Char>], cost_of: fn(Char) -> u32) -> Bool {
     or rule.conditions().size < plain.conditions().size
   true
 }
-
-fn cost_in(costs: [u32], letter: Char) -> u32 { costs[Int(letter) - Int('a')] }
 
 test "a lone group is only broken up for an easier rule" (seed: u64, costs: [u32; 11]) {
   var rng = random.new(seed)

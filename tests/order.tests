@@ -3,7 +3,7 @@
 import factoring { Rule, factor }
 import random
 
-import ./helpers { crowded_lines, factored }
+import ./helpers { crowded_lines, factored, parts_of }
 import ./nested_rules { lines_of, random_rule }
 
 // Byte by byte, these aren't in the order of a dictionary, of their lengths or of their numbers.
@@ -16,13 +16,6 @@ fn drawn_table(seed: u64) -> List<List<Text>> {
   rng.shuffle(edit names)
   shared = names[7..7 + rng.below(3)].list()
   crowded_lines(seed).map(line => line.map(letter => names[Int(letter) - Int('a')]) + shared)
-}
-
-fn parts_of(rule: Rule<Text>) -> List<Rule<Text>> {
-  match rule {
-    :condition(_) => []
-    :all_of(parts) | :any_of(parts) | :at_least(_, parts) => parts
-  }
 }
 
 fn may_come_before(first: Rule<Text>, second: Rule<Text>) -> Bool {

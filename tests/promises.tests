@@ -3,7 +3,7 @@
 import factoring { factor }
 import random
 
-import ./helpers { check_promises, crowded_lines }
+import ./helpers { check_promises, cost_in, crowded_lines }
 
 // With only a few letters, generated lines often overlap.
 type Letter = Char where 'a' <= it <= 'g'
@@ -11,8 +11,6 @@ type Letter = Char where 'a' <= it <= 'g'
 fn plain(drawn: [List<Letter>]) -> List<List<Char>> {
   drawn.map(line => line.map(letter => Char(letter)))
 }
-
-fn cost_in(costs: [u32], letter: Char) -> u32 { costs[Int(letter) - Int('a')] }
 
 test "the promises hold for any lines and costs" (drawn: List<List<Letter>>, costs: [u32; 7]) {
   check_promises(plain(drawn), letter => cost_in(costs, letter))

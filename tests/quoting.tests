@@ -2,7 +2,7 @@
 
 import factoring { Rule, SameText, factor }
 
-fn rule_for(lines: [List<Text>]) -> Rule<Text> { factor(lines, _ => 1) }
+import ./texts { Cell, rule_for }
 
 test "an \"or\" in a text is quoted on one line, and not in an outline" {
   rule = rule_for([["citizen or resident", "over 18"]])
@@ -141,12 +141,6 @@ test "texts that the short outline never quotes" {
   counts: List<Text> = ["at least 2", "at least of: a", "at least  of: a", "at least two of: a"]
   others: List<Text> = ["a or b", "(a)", `5" A\B`, "a: b"]
   for text in commas + headings + counts + others { expect both_places(text) == (text, text) }
-}
-
-data Cell { text: Text, row: Int }
-
-Cell is Shown {
-  fn text(self) -> Text { @text }
 }
 
 test "a refusal goes by a condition's own text" {

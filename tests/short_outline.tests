@@ -1,8 +1,8 @@
 // How the short outline is laid out for a page's width.
 
-import factoring { Rule, factor }
+import factoring { Rule }
 
-fn rule_for(lines: [List<Text>]) -> Rule<Text> { factor(lines, _ => 1) }
+import ./texts { rule_for }
 
 fn identity_rule() -> Rule<Text> {
   rule_for([
