@@ -19,12 +19,12 @@ test "a product that's missing isn't made up, even if it would be absorbed" {
 
 type Small = Int where 0 <= it < 5
 
-fn lines_of(drawn: [List<Small>]) -> List<Line> {
+fn unabsorbed_lines(drawn: [List<Small>]) -> List<Line> {
   without_absorbed(drawn.map(numbers => Set.of(numbers).map(n => Size(n)).sorted()))
 }
 
 test "a division accepts what its lines do" (a: List<List<Small>>, b: List<List<Small>>) {
-  (lines, divisor) = (lines_of(a), lines_of(b))
+  (lines, divisor) = (unabsorbed_lines(a), unabsorbed_lines(b))
   Division { quotient, remainder } = divide(lines, divisor)
   for case in every_case<Size>([0, 1, 2, 3, 4]) {
     expect accept(lines, case)

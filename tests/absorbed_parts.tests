@@ -3,7 +3,7 @@
 import factoring { Fact, factor, factor_with_facts }
 import random
 
-import ./helpers { has_absorbed_part, lines_of }
+import ./helpers { has_absorbed_part, letter_lines }
 
 // Only about one drawn table in 40,000 is left with such a part when it's pruned. So the tables
 // here are drawn near some of those. Each comes with its scales.
@@ -19,8 +19,8 @@ test "no part absorbs another, with or without facts" (seed: u64) {
   for (table, scales) in near_misses {
     // One letter may need another with it, or have one that stands in for it.
     varied = letters[rng.below(letters.size)]
-    ways = lines_of(["{varied}", "{varied}x", "{varied} x"][rng.below(3)])
-    var lines = lines_of(table).flat_map(line => ways.map(way => {
+    ways = letter_lines(["{varied}", "{varied}x", "{varied} x"][rng.below(3)])
+    var lines = letter_lines(table).flat_map(line => ways.map(way => {
       if line.has(varied) { line.filter(letter => letter != varied) + way } else { line }
     }))
 
@@ -30,7 +30,7 @@ test "no part absorbs another, with or without facts" (seed: u64) {
       lines.push(letters[..2 + rng.below(3)])
     }
 
-    facts = lines_of(scales).map(steps => Fact<Char>.scale(steps))
+    facts = letter_lines(scales).map(steps => Fact<Char>.scale(steps))
     expect not has_absorbed_part(factor(lines, _ => 1))
     expect not has_absorbed_part(factor_with_facts(lines, facts, _ => 1))
   }

@@ -5,18 +5,18 @@ import factoring { Rule, factor }
 import random
 
 import ./helpers { cost_in, crowded_lines }
-import ./nested_rules { lines_for, lines_of, random_rule }
+import ./nested_rules { flattened, flattened_group, random_rule }
 
 fn as_sets(lines: [List<Int>]) -> List<List<Int>> { lines.map(line => line.sorted()).sorted() }
 
 test "a rule that needs each condition only once is always found" (seed: u64) {
   var rng = random.new(seed), conditions = List.filled_by(1 + rng.below(14), at => at)
   rng.shuffle(edit conditions)
-  lines = lines_of(random_rule(conditions, edit rng))
+  lines = flattened(random_rule(conditions, edit rng))
 
   rule = factor(lines, condition => u32(condition % 3))
   expect rule.conditions().sorted() == conditions.sorted()
-  expect as_sets(lines_of(rule)) == as_sets(lines)
+  expect as_sets(flattened(rule)) == as_sets(lines)
 }
 
 // The search is greedy, so the tests below measure it on a fixed sample and not on every input.
@@ -27,7 +27,7 @@ test "rules that repeat conditions come back within 5% of their length overall" 
     var rng = random.new(u64(seed)), conditions = List.filled_by(13, at => at % 10)
     rng.shuffle(edit conditions)
     source_cost += conditions.size
-    found_cost += factor(lines_of(random_rule(conditions, edit rng)), _ => 1).cost(_ => 1)
+    found_cost += factor(flattened(random_rule(conditions, edit rng)), _ => 1).cost(_ => 1)
   }
 
   expect found_cost * 100 <= source_cost * 105
@@ -54,7 +54,7 @@ test "the sides of an or are left with no factor in common" {
 
 test "a group of many lines is one group" {
   members = List.filled_by(12, at => Rule<Int>.condition(10 + at))
-  expect factor(lines_for(6, members), _ => 1) == :at_least(6, members)
+  expect factor(flattened_group(6, members), _ => 1) == :at_least(6, members)
 }
 
 test "a group that would be mostly absorbed lines isn't spelled out" {
@@ -62,6 +62,6 @@ test "a group that would be mostly absorbed lines isn't spelled out" {
   wide = List.filled_by(20, at => at)
   near =
     List.filled_by(40, at => wide.map(each => if each == at % 2 { 100 + at / 2 } else { each }))
-  pairs = lines_for(2, List.filled_by(20, at => Rule<Int>.condition(100 + at)))
+  pairs = flattened_group(2, List.filled_by(20, at => Rule<Int>.condition(100 + at)))
   expect factor([wide].list() + near + pairs, _ => 1).cost(_ => 1) <= 60
 }

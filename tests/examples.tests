@@ -2,7 +2,7 @@
 
 import factoring { SameText, factor }
 
-import ./helpers { factored, lines_of }
+import ./helpers { factored, letter_lines }
 
 test "no lines accept nothing, and an empty line accepts everything" {
   expect "{factor<Char>([], _ => 1)}" == "never"
@@ -38,14 +38,14 @@ test "the textbook example of algebraic division" {
 }
 
 test "the dearer condition is the one that's written once" {
-  lines = lines_of("ab bc cd de ea")
+  lines = letter_lines("ab bc cd de ea")
   dear = each('a', 'b', 'c', 'd', 'e')
   rule = factor(lines, letter => if letter == dear { 50 } else { 1 })
   expect rule.conditions().count(letter => letter == dear) == 1
 }
 
 test "conditions that cost nothing are still pulled out" {
-  expect "{factor(lines_of("ac ad bc bd ax"), _ => 0)}" == factored("ac ad bc bd ax")
+  expect "{factor(letter_lines("ac ad bc bd ax"), _ => 0)}" == factored("ac ad bc bd ax")
 }
 
 test "any two of four is one group" {
@@ -103,7 +103,7 @@ test "an identity check keeps its any two of four when two of them have another 
 }
 
 test "any two of four stays whole beside a dear condition" {
-  rule = factor(lines_of("{pairs} ax bx"), letter => if letter == 'x' { 5 } else { 1 })
+  rule = factor(letter_lines("{pairs} ax bx"), letter => if letter == 'x' { 5 } else { 1 })
   expect "{rule}" == "(x and (a or b)) or at least 2 of (a, b, c, d)"
 }
 

@@ -2,8 +2,8 @@
 
 import factoring { Fact, Rule, factor, factor_with_facts }
 
-import ./helpers { lines_of }
-import ./nested_rules { lines_for }
+import ./helpers { letter_lines }
+import ./nested_rules { flattened_group }
 
 const facts: List<Fact<Text>> = [
   :column(["basic", "plus", "pro"]),
@@ -40,7 +40,7 @@ test "a blank is a value like any other" {
 }
 
 test "any two of four gives way to what a fact says about its members" {
-  pairs = lines_of("ab ac ad bc bd cd")
+  pairs = letter_lines("ab ac ad bc bd cd")
   expect "{factor_with_facts(pairs, [:column(['a', 'b'])], _ => 1)}" == "c or d"
   expect "{factor_with_facts(pairs, [:column(['a', 'b', 'c', 'd'])], _ => 1)}" == "never"
   expect "{factor_with_facts(pairs, [:scale(['a', 'b', 'c', 'd'])], _ => 1)}" == "b"
@@ -115,7 +115,7 @@ test "a condition that the shortened lines share takes its place by its text" {
 
 test "a column that changes no answer is left out beside a group that has dead lines" {
   members: List<Text> = ["a", "b", "c", "d", "low", "mid", "top"]
-  threes = lines_for(3, List.filled_by(members.size, at => Rule<Int>.condition(at)))
+  threes = flattened_group(3, List.filled_by(members.size, at => Rule<Int>.condition(at)))
   lines = lines_in("annual, over 18, over 65; monthly, over 21, over 65")
     .flat_map(line => { threes.map(three => line + three.map(at => members[at])) })
 
@@ -147,10 +147,10 @@ test "the README's example, and what goes wrong if its column lacks a value" {
 }
 
 test "a line that's absorbed once the rule is pruned doesn't show" {
-  scales = lines_of("cda eb").map(steps => Fact<Char>.scale(steps))
+  scales = letter_lines("cda eb").map(steps => Fact<Char>.scale(steps))
   table = "ab ac ae bce bdf bef cef def"
-  expect "{factor_with_facts(lines_of(table), scales, _ => 1)}"
+  expect "{factor_with_facts(letter_lines(table), scales, _ => 1)}"
     == "a or (e and at least 2 of (b, c, f))"
-  expect "{factor_with_facts(lines_of("{table} eg"), scales, _ => 1)}"
+  expect "{factor_with_facts(letter_lines("{table} eg"), scales, _ => 1)}"
     == "a or (e and (g or at least 2 of (b, c, f)))"
 }

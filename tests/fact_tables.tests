@@ -4,7 +4,7 @@ import factoring { Fact }
 import random
 
 import ./line_lists { every_case }
-import ./nested_rules { lines_of, random_rule }
+import ./nested_rules { flattened, random_rule }
 
 pub const letters = "abcdefghij".char_list()
 
@@ -59,7 +59,7 @@ pub fn spelled_out(lines: [List<Char>], columns: [List<Char>]) -> List<List<Char
 pub fn drawn_lines(facts: [Fact<Char>], edit rng: random.Rng) -> List<List<Char>> {
   numbers = if rng.below(2) == 0 {
     conditions = List.filled_by(1 + rng.below(8), _ => rng.below(letters.size))
-    lines_of(random_rule(conditions, edit rng))
+    flattened(random_rule(conditions, edit rng))
   } else {
     List.filled_by(
       rng.below(12),

@@ -5,13 +5,13 @@ import random
 
 import ./line_lists { accept, every_case }
 
-pub fn lines_of(text: Str) -> List<List<Char>> { text.words().map(word => word.char_list()) }
+pub fn letter_lines(text: Str) -> List<List<Char>> { text.words().map(word => word.char_list()) }
 
 // `costs` has a cost for each letter, from "a" on.
 pub fn cost_in(costs: [u32], letter: Char) -> u32 { costs[Int(letter) - Int('a')] }
 
 // The nested rule for some lines whose conditions all cost the same, on one line.
-pub fn factored(text: Str) -> Text { "{factor(lines_of(text), _ => 1)}" }
+pub fn factored(text: Str) -> Text { "{factor(letter_lines(text), _ => 1)}" }
 
 // Generated lists often have a short line that absorbs the rest, so this makes fuller tables.
 pub fn crowded_lines(seed: u64) -> List<List<Char>> {

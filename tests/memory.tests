@@ -5,7 +5,7 @@ import random
 import tasks
 
 import ./line_lists { some_of }
-import ./nested_rules { lines_for }
+import ./nested_rules { flattened_group }
 
 // Fails the test if `factor` needs over a megabyte, and a kilobyte for each condition in each line.
 fn factor_in_proportion(lines: [List<Int>]) -> Rule<Int> {
@@ -29,7 +29,7 @@ fn staircase(step_count: Int, endings: [List<Int>]) -> List<List<Int>> {
 fn trios_with_stand_ins(trio_count: Int, stand_ins: [Int]) -> List<List<Int>> {
   trios = List.filled_by(trio_count, at => numbers(1000 + 3 * at, 3))
   pairs = trios.flat_map(trio => all_but_one(trio))
-  lines_for(2, stand_ins.map(each => Rule<Int>.condition(each)))
+  flattened_group(2, stand_ins.map(each => Rule<Int>.condition(each)))
     + trios
     + pairs.flat_map(pair => stand_ins.map(each => pair + [each]))
 }

@@ -16,18 +16,20 @@ pub fn random_rule(conditions: [Int], edit rng: random.Rng) -> Rule<Int> {
   :at_least(1 + rng.below(shares.size), shares.map(share => random_rule(share, edit rng)))
 }
 
-pub fn lines_of(rule: Rule<Int>) -> List<List<Int>> {
+pub fn flattened(rule: Rule<Int>) -> List<List<Int>> {
   match rule {
     :condition(condition) => [[condition]]
-    :all_of(parts) => lines_for(parts.size, parts)
-    :any_of(parts) => lines_for(1, parts)
-    :at_least(needed, parts) => lines_for(needed, parts)
+    :all_of(parts) => flattened_group(parts.size, parts)
+    :any_of(parts) => flattened_group(1, parts)
+    :at_least(needed, parts) => flattened_group(needed, parts)
   }
 }
 
-pub fn lines_for(needed: Int, parts: [Rule<Int>]) -> List<List<Int>> {
+// The lines for "at least `needed` of `parts`".
+pub fn flattened_group(needed: Int, parts: [Rule<Int>]) -> List<List<Int>> {
   if needed == 0 { return [[]] }
   [first, ..] = parts else return []
-  rest = lines_for(needed - 1, parts[1..])
-  lines_of(first).flat_map(line => rest.map(other => line + other)) + lines_for(needed, parts[1..])
+  rest = flattened_group(needed - 1, parts[1..])
+  flattened(first).flat_map(line => rest.map(other => line + other))
+    + flattened_group(needed, parts[1..])
 }

@@ -4,7 +4,7 @@ import factoring { Rule, factor }
 import random
 
 import ./helpers { crowded_lines, factored, parts_of }
-import ./nested_rules { lines_of, random_rule }
+import ./nested_rules { flattened, random_rule }
 
 // Byte by byte, these aren't in the order of a dictionary, of their lengths or of their numbers.
 // Some begin with others, so that joining two texts can change which comes first.
@@ -58,7 +58,7 @@ test "the same holds of tables that spell out a nested rule" (seed: u64) {
   for _ in 0..10 {
     rng.shuffle(edit names)
     source = random_rule(List.filled_by(12, at => at % (8 + rng.below(5))), edit rng)
-    check_order(lines_of(source).map(line => line.map(at => names[at])), name => u32(name.size))
+    check_order(flattened(source).map(line => line.map(at => names[at])), name => u32(name.size))
   }
 }
 

@@ -4,7 +4,7 @@
 import factoring { Rule, factor }
 import random
 
-import ./nested_rules { lines_of, random_rule }
+import ./nested_rules { flattened, random_rule }
 
 // What rules are printed with, and what could be mistaken for it.
 const words: List<Text> = ["always", "never", "and", "or", "all of", "any of", "at least 2 of"]
@@ -29,7 +29,7 @@ fn misleading_texts(seed: u64) -> List<Text> {
 fn drawn_rule(seed: u64, texts: [Text]) -> Rule<Text> {
   var rng = random.new(seed)
   conditions = List.filled_by(1 + rng.below(14), at => at % 11)
-  lines = lines_of(random_rule(conditions, edit rng))
+  lines = flattened(random_rule(conditions, edit rng))
   factor<Text>(lines.map(line => line.map(at => texts.get(at) else "{at}")), _ => 1)
 }
 
