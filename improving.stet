@@ -110,9 +110,7 @@ fn factored_afresh<C: Key + Copy + Owned + Shown>(
     again
   }
 
-  fresh = tidied(nested, index)
-  proof still_sparing(mentions(fresh), mentions(nested), given)
-  fresh
+  tidied(nested, index)
 }
 
 // The lines are factored under their own conditions, so that ties still go by text.

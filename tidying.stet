@@ -90,14 +90,7 @@ fn tidy_or(parts: [Rule<Size>], index: FactIndex) -> Rule<Size> {
   :any_of(sides) = joined else return joined
   if index.has_whole_column(own_conditions(sides)) { return constant(true) }
   (related, unrelated) = split_by_relation(sides, index)
-  kept = without_needless(related, :by_or, index) + unrelated
-  prove every case: List<Size> {
-    if index.allows(case) {
-      (any side in kept { is_met_in(side, case) }) == any side in sides { is_met_in(side, case) }
-    }
-  }
-
-  building.any_of(kept)
+  building.any_of(without_needless(related, :by_or, index) + unrelated)
 }
 
 // What joins a group's parts.

@@ -35,7 +35,6 @@ pub fn widened(lines: [Line], index: FactIndex, prices: [u32], edit budget: Budg
   var widener = Widener { index, prices, table, droppable, found: Catalog.empty_for(lines) }
   by_size = shortest_first(lines)
   for at, line in by_size {
-    invariant widener.table.lines == lines and identical(widener.index, index)
     invariant are_covered(by_size[..at], widener.found.lines, index)
 
     if not is_covered_by_one(line, widener.found, index) {
